@@ -1,0 +1,82 @@
+// The pots that are ready to fire, as listed in a CSV file.
+import csv
+import unicode
+import ./geometry { Length }
+
+pub data Pot {
+  number: Size,  // its row in the list, counting from 1, which the pots of one row share
+  name: Text,
+  diameter: Length,  // at its widest, with any handle or spout
+  height: Length,
+  temperature: Text,  // as `temperature_key` gives it
+  is_promised: Bool,
+}
+
+// The space that a pot takes, in proportion to the cylinder around it.
+pub fn Pot.bulk(self) -> Int { @diameter * @diameter * @height }
+
+// A temperature is a label and not a number, since cone 06 is over 200 °C cooler than cone 6.
+pub fn temperature_key(label: Str) -> Text { unicode.name_key(label) }
+
+// The different temperatures, in the order that they first appear.
+pub fn temperatures(pots: [Pot]) -> List<Text> { Set.of(pots.map(pot => pot.temperature)).keys() }
+
+type Label = Text where not unicode.trim(it).is_empty(), "can't be blank"
+type Count = Int where 1 <= it <= 1000
+
+data Row {
+  name: Label,
+  diameter: Length,
+  height: Length,
+  temperature: Label,
+  promised: Text,
+  count: Count?,
+}
+
+Row is csv.Csv
+
+pub type ListError = missing_column(Text) | unclear_promise(line: Size)
+
+pub ListError is Shown {
+  fn text(self) -> Text {
+    match self {
+      :missing_column(name) => "the first line has no heading for the column {name}"
+      :unclear_promise(line) => "promised: must be yes, no or empty, on line {line}"
+    }
+  }
+}
+
+pub fn parse(text: Str) -> List<Pot> {
+  var reader = csv.named_reader(text, csv.guess_separator(text))
+  reader.rename_columns(name => name.trim().lower_ascii())
+
+  // Every column is required, since a misspelled heading would otherwise lose promises or pots.
+  for name in csv.column_names<Row>() {
+    if not reader.names.has(name) { fail ListError.missing_column(name) }
+  }
+
+  var pots = List<Pot>(), number = 0
+  while reader.next() {
+    if reader.row.all(cell => cell.is_blank()) { continue }
+    row = reader.decode<Row>(csv.RecordOptions { trim_cells: true })
+    is_promised = match row.promised.lower_ascii() {
+      "yes" => true
+      "no" | "" => false
+      else => fail ListError.unclear_promise(reader.line)
+    }
+
+    number += 1
+    pot = Pot {
+      number,
+      name: row.name,
+      diameter: row.diameter,
+      height: row.height,
+      temperature: temperature_key(row.temperature),
+      is_promised,
+    }
+
+    pots.grow_by(row.count else 1, pot)
+  }
+
+  pots
+}
