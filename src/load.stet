@@ -1,0 +1,178 @@
+// The rules of a load. Any code may propose a Plan, but only one that keeps every rule can become a
+// Load, and only a Load is ever shown to the potter.
+import ./geometry { Circle, Length, Point, apart, within_shelf }
+import ./kiln { Kiln }
+import ./pots { Pot }
+
+pub data Spot { shelf: Size, center: Point }
+
+pub data Plan {
+  post_heights: List<Length>,  // of the posts on each shelf but the top one, from the bottom up
+  spots: List<Spot?>,          // one for each pot in the list, which is none if the pot waits
+}
+
+pub type Load {
+  pub readonly kiln: Kiln,
+  pub readonly pots: List<Pot>,
+  pub readonly temperature: Text,
+  pub readonly plan: Plan,
+}
+  claim keeps_rules(@kiln, @pots, @temperature, @plan)
+
+pub spec fn keeps_rules(kiln: Kiln, pots: [Pot], temperature: Str, plan: Plan) -> Bool {
+  plan.spots.size == pots.size
+    and furniture_is_owned(kiln, plan.post_heights)
+    and stack_height(kiln, plan.post_heights) <= kiln.height
+    and every i in 0..pots.size {
+      if plan.spots[i] is some(spot) {
+        pots[i].temperature == temperature and stands_clear(kiln, plan.post_heights, pots[i], spot)
+      }
+    }
+    and every i in 0..pots.size {
+      every j in 0..i {
+        keep_apart(pots[i], plan.spots[i], pots[j], plan.spots[j], kiln.gap)
+      }
+    }
+}
+
+spec fn furniture_is_owned(kiln: Kiln, post_heights: [Length]) -> Bool {
+  post_heights.size + 1 <= kiln.shelves and every height in post_heights {
+    3 * post_heights.count(other => other == height)
+      <= kiln.posts.sum(stock => if stock.height == height { stock.count } else { 0 })
+  }
+}
+
+// From the kiln's floor to the face of the top shelf.
+spec fn stack_height(kiln: Kiln, post_heights: [Length]) -> Int {
+  (post_heights.size + 1) * kiln.shelf_thickness + post_heights.sum(height => Int(height))
+}
+
+spec fn stands_clear(kiln: Kiln, post_heights: [Length], pot: Pot, spot: Spot) -> Bool {
+  circle = Circle { center: spot.center, diameter: pot.diameter }
+  within_shelf(circle, kiln.shelf_diameter)
+    and if spot.shelf < post_heights.size {
+      pot.height + kiln.gap <= post_heights[spot.shelf]
+        and every post in kiln.post_circles() { apart(circle, post, kiln.gap) }
+    } else {
+      spot.shelf == post_heights.size
+        and stack_height(kiln, post_heights) + pot.height + kiln.gap <= kiln.height
+    }
+}
+
+spec fn keep_apart(pot: Pot, spot: Spot?, other: Pot, other_spot: Spot?, gap: Int) -> Bool {
+  if spot is some(here) and other_spot is some(there) and here.shelf == there.shelf {
+    apart(
+      Circle { center: here.center, diameter: pot.diameter },
+      Circle { center: there.center, diameter: other.diameter },
+      gap,
+    )
+  } else {
+    true
+  }
+}
+
+// Returns none if the plan breaks a rule.
+pub fn Load.checked(kiln: Kiln, pots: [Pot], temperature: Str, plan: Plan) -> Load? {
+  claim (result is not none) == keeps_rules(kiln, pots, temperature, plan)
+  claim if result is some(load) {
+    load.kiln == kiln
+      and load.pots == pots
+      and load.temperature == temperature
+      and load.plan == plan
+  }
+
+  if plan.spots.size != pots.size or not kiln.can_stack(plan.post_heights) { return none }
+  for i, pot in pots {
+    spot = plan.spots[i] else continue
+    if pot.temperature != temperature or not has_room(kiln, plan.post_heights, pot, spot) {
+      return none
+    }
+
+    for j in 0..i {
+      other = plan.spots[j] else continue
+      if other.shelf == spot.shelf
+          and not footprint(pot, spot).clears(footprint(pots[j], other), kiln.gap) {
+        return none
+      }
+    }
+  }
+
+  Load { kiln, pots, temperature, plan }
+}
+
+fn has_room(kiln: Kiln, post_heights: [Length], pot: Pot, spot: Spot) -> Bool {
+  claim result == stands_clear(kiln, post_heights, pot, spot)
+
+  circle = footprint(pot, spot)
+  spot.shelf <= post_heights.size
+    and pot.height + kiln.gap <= kiln.headroom(post_heights, spot.shelf)
+    and circle.is_on_shelf(kiln.shelf_diameter)
+    and (spot.shelf == post_heights.size
+      or kiln.post_circles().all(post => circle.clears(post, kiln.gap)))
+}
+
+fn footprint(pot: Pot, spot: Spot) -> Circle {
+  Circle { center: spot.center, diameter: pot.diameter }
+}
+
+pub fn Load.shelf_count(self) -> Size { @plan.post_heights.size + 1 }
+
+pub fn Load.headroom(self, shelf: Size) -> Int { @kiln.headroom(@plan.post_heights, shelf) }
+
+// The positions in `pots` of the pots on one shelf.
+pub fn Load.on_shelf(self, shelf: Size) -> List<Size> {
+  claim every i in 0..@pots.size {
+    result.count(each => each == i)
+      == if @plan.spots[i] is some(spot) and spot.shelf == shelf { 1 } else { 0 }
+  }
+
+  var found = List<Size>()
+  for at, place in @plan.spots {
+    invariant every i in 0..@pots.size {
+      found.count(each => each == i)
+        == if i < at and @plan.spots[i] is some(spot) and spot.shelf == shelf { 1 } else { 0 }
+    }
+
+    if place is some(spot) and spot.shelf == shelf { found.push(at) }
+  }
+
+  found
+}
+
+// The positions in `pots` of the pots that are left for next time.
+pub fn Load.waiting(self) -> List<Size> {
+  claim every i in 0..@pots.size {
+    result.count(each => each == i) == if @plan.spots[i] is none { 1 } else { 0 }
+  }
+
+  var found = List<Size>()
+  for at, place in @plan.spots {
+    invariant every i in 0..@pots.size {
+      found.count(each => each == i) == if i < at and @plan.spots[i] is none { 1 } else { 0 }
+    }
+
+    if place is none { found.push(at) }
+  }
+
+  found
+}
+
+pub proof fn no_pot_is_lost(load: Load, i: Size) {
+  require i < load.pots.size
+  claim if load.plan.spots[i] is some(spot) {
+    spot.shelf < load.shelf_count()
+      and load.on_shelf(spot.shelf).has(i)
+      and not load.waiting().has(i)
+  } else {
+    load.waiting().has(i)
+  }
+}
+
+// The harm that the heights are there to prevent, measured from the floor and on any shelf.
+pub proof fn the_lid_clears_every_pot(load: Load, i: Size, spot: Spot) {
+  require i < load.pots.size, load.plan.spots[i] == spot
+  claim stack_height(load.kiln, load.plan.post_heights[..spot.shelf])
+      + load.pots[i].height
+      + load.kiln.gap
+    <= load.kiln.height
+}
