@@ -1,6 +1,7 @@
 // Kilns and pots for the other tests.
+import random
 import ./geometry { Length }
-import ./kiln { Kiln }
+import ./kiln { Kiln, PostStock }
 import ./pots { Pot }
 
 pub const kiln_file: Str = embed "../examples/kiln.json"
@@ -16,4 +17,34 @@ pub fn garage_pots() -> List<Pot> {
 
 pub fn pot(diameter: Length, height: Length, is_promised: Bool = false) -> Pot {
   Pot { number: 1, name: "pot", diameter, height, temperature: "cone 6", is_promised }
+}
+
+// A small kiln that may be short of shelves or posts, or have no gap at all.
+pub fn random_kiln(edit rng: random.Rng) -> Kiln {
+  Kiln {
+    height: rng.between(60, 500),
+    shelf_diameter: rng.between(150, 350),
+    shelf_thickness: rng.between(1, 20),
+    shelves: rng.between(1, 5),
+    gap: 5 * rng.below(4),
+    post_diameter: rng.between(10, 50),
+    posts: List.filled_by(rng.below(6), _ => {
+      PostStock { height: 40 * rng.between(1, 5), count: u32(rng.below(8)) }
+    }),
+  }
+}
+
+// Unsorted, at two temperatures, and with a few that no kiln above can hold.
+pub fn random_pots(edit rng: random.Rng) -> List<Pot> {
+  List.filled_by(rng.below(20), i => {
+    largest = if rng.chance(0.1) { 520 } else { 150 }
+    Pot {
+      number: i + 1,
+      name: "pot {i + 1}",
+      diameter: rng.between(30, largest),
+      height: rng.between(10, largest),
+      temperature: if rng.chance(0.85) { "cone 6" } else { "cone 06" },
+      is_promised: rng.chance(0.3),
+    }
+  })
 }

@@ -1,0 +1,1 @@
+# files: legacy/kiln_loader.py
