@@ -1,6 +1,7 @@
 // The kiln and the furniture that the potter owns, as given in the kiln's file.
 import json { Json }
 import ./geometry { Circle, Gap, Length, Point, within_shelf }
+import ./pots { Pot }
 
 pub const posts_per_shelf = 3
 
@@ -64,4 +65,13 @@ pub fn Kiln.can_stack(self, post_heights: [Length]) -> Bool {
   post_heights.size < @shelves and @room_on_top(post_heights) >= 0 and post_heights.all(height => {
     posts_per_shelf * post_heights.count(other => other == height) <= @posts_owned(height)
   })
+}
+
+pub type Misfit = too_wide | too_tall
+
+// Says why a pot wouldn't go in even by itself.
+pub fn Kiln.misfit(self, pot: Pot) -> Misfit? {
+  if pot.diameter > @shelf_diameter { return :too_wide }
+  if pot.height + @gap > @height - @shelf_thickness { return :too_tall }
+  none
 }

@@ -1,6 +1,6 @@
 // The rules of a load. Any code may propose a Plan, but only one that keeps every rule can become a
 // Load, and only a Load is ever shown to the potter.
-import ./geometry { Circle, Length, Point, apart, within_shelf }
+import ./geometry { Circle, Length, Point, apart, middle, within_shelf }
 import ./kiln { Kiln }
 import ./pots { Pot }
 
@@ -175,4 +175,18 @@ pub proof fn the_lid_clears_every_pot(load: Load, i: Size, spot: Spot) {
       + load.pots[i].height
       + load.kiln.gap
     <= load.kiln.height
+}
+
+// A pot that's said not to fit is in no load at all, and any other can be fired by itself.
+pub proof fn a_misfit_always_waits(load: Load, i: Size) {
+  require i < load.pots.size, load.kiln.misfit(load.pots[i]) is not none
+  claim load.plan.spots[i] is none
+}
+
+pub proof fn any_other_pot_fits_alone(kiln: Kiln, pot: Pot) {
+  require kiln.misfit(pot) is none
+  claim keeps_rules(kiln, [pot], pot.temperature, Plan {
+    post_heights: [],
+    spots: [Spot { shelf: 0, center: middle }],
+  })
 }

@@ -1,0 +1,162 @@
+// Chooses post heights and places together.
+//
+// Many stacks of shelves compete. Each is improved by taking some pots out, or changing its posts,
+// and filling it again in another order. After every round the worse half drops out, so most of the
+// time goes to the stacks that deserve it. Effort is counted in steps and not by the clock, and the
+// random numbers have a fixed seed, so the same input always gives the same plan.
+import random
+import ./draft { Draft }
+import ./geometry { Circle, Length, Point, middle }
+import ./kiln { Kiln, posts_per_shelf }
+import ./load { Plan }
+import ./pots { Pot }
+import ./score { Score }
+
+// This takes about a second. Ten times as many fill a kiln only about half a percent more.
+pub const default_steps = 20_000_000
+
+const most_entrants = 64
+const fewest_entrants = 4
+
+// `steps` is the effort for each round.
+pub fn search(kiln: Kiln, pots: [Pot], temperature: Str, steps: Int) -> Plan {
+  var wanted = List<Size>()
+  for i, pot in pots {
+    if pot.temperature == temperature and kiln.misfit(pot) is none { wanted.push(i) }
+  }
+
+  // The promised pots get a search to themselves, which the others can then only add to.
+  promised = wanted.filter(i => pots[i].is_promised)
+  var best = Contest.new(kiln, pots, promised, steps).winner(Draft.empty())
+  if promised.size < wanted.size { best = Contest.new(kiln, pots, wanted, steps).winner(best) }
+  best.plan(pots.size)
+}
+
+type Contest {
+  kiln: read Kiln,
+  pots: [Pot],
+  wanted: [Size],              // the positions in `pots` of those to load
+  post_heights: List<Length>,  // those of which there's a set, and which clear some pot
+  steps_per_round: Int,
+}
+
+type Entrant { draft: Draft, score: Score, rng: random.Rng }
+
+fn Contest.new(kiln: Kiln, pots: [Pot], wanted: [Size], steps_per_round: Int) -> Contest {
+  post_heights = Set.of(kiln.posts.map(stock => stock.height)).keys().filter(height => {
+    kiln.posts_owned(height) >= posts_per_shelf
+      and wanted.any(i => pots[i].height + kiln.gap <= height)
+  })
+
+  Contest { kiln, pots, wanted, post_heights, steps_per_round }
+}
+
+// Returns a draft that's at least as good as `first`.
+fn Contest.winner(self, take first: Draft) -> Draft {
+  var entrants = List<Entrant>(), steps = 0
+  for draft in [first] + @random_stacks() {
+    if steps >= @steps_per_round and entrants.size >= fewest_entrants { break }
+    var rng = random.stream(1, entrants.size)
+    var filled = copy draft
+    steps += @refill(edit filled, edit rng)
+    entrant = Entrant { draft: filled, score: filled.score(@pots), rng }
+    if @has_every_pot(entrant) { return entrant.draft }
+    entrants.push(entrant)
+  }
+
+  loop {
+    share = @steps_per_round / entrants.size
+    for edit entrant in entrants {
+      @improve(edit entrant, share)
+      if @has_every_pot(entrant) { return entrant.draft }
+    }
+
+    if entrants.size == 1 { return entrants[0].draft }
+    entrants.sort_with((a, b) => a.score > b.score)
+    entrants.truncate(entrants.size / 2)
+  }
+}
+
+fn Contest.has_every_pot(self, entrant: Entrant) -> Bool { entrant.score.pots == @wanted.size }
+
+// Those with the fewest shelves come first, so that a small load doesn't get more than it needs.
+fn Contest.random_stacks(self) -> List<Draft> {
+  var rng = random.new(0)
+  stacks = List.filled_by(most_entrants - 1, _ => {
+    var draft = Draft.empty()
+    for _ in 0..rng.below(2 * min(@kiln.shelves, @wanted.size) + 1) {
+      draft.add_shelf(@kiln, rng.choice(@post_heights) else break)
+    }
+
+    draft
+  })
+
+  stacks.sorted_by(draft => draft.shelves.size)
+}
+
+fn Contest.improve(self, edit entrant: Entrant, steps: Int) {
+  var taken = 0
+  while taken < steps and not @has_every_pot(entrant) {
+    var trial = copy entrant.draft
+    if entrant.rng.chance(0.2) { @restack(edit trial, edit entrant.rng) }
+    for _ in 0..entrant.rng.between(1, 2) { @unload_some(edit trial, edit entrant.rng) }
+    taken += @refill(edit trial, edit entrant.rng)
+
+    // A tie is accepted, since moving pots about may open a hole for the next trial.
+    score = trial.score(@pots)
+    if score >= entrant.score {
+      entrant.draft = trial
+      entrant.score = score
+    }
+  }
+}
+
+fn Contest.restack(self, edit draft: Draft, edit rng: random.Rng) {
+  height = rng.choice(@post_heights) else return
+  shelf = rng.below(draft.shelves.size)
+  if shelf == draft.post_heights.size {
+    draft.add_shelf(@kiln, height)
+  } else if rng.chance(0.2) {
+    draft.remove_shelf(shelf)
+  } else {
+    draft.change_posts(@kiln, shelf, height)
+  }
+}
+
+// Clears a whole shelf, or the part of one that's around a point.
+fn Contest.unload_some(self, edit draft: Draft, edit rng: random.Rng) {
+  shelf = rng.below(draft.shelves.size)
+  if rng.chance(0.3) { return draft.unload(shelf, _ => true) }
+
+  radius = @kiln.shelf_diameter / 2
+  hole = Circle { center: random_point(edit rng, radius), diameter: rng.between(1, radius) }
+  draft.unload(shelf, placed => not placed.circle.clears(hole, @kiln.gap))
+}
+
+// Promised pots go first. After that, wide and tall ones tend to, but how strongly is left to
+// chance. Returns the steps that it took.
+fn Contest.refill(self, edit draft: Draft, edit rng: random.Rng) -> Int {
+  (width_weight, height_weight, noise) = (3.0 * rng.float() - 1.0, 2.0 * rng.float(), rng.float())
+  var ranked = @wanted.map(i => {
+    pot = @pots[i]
+    size = width_weight * F64(pot.diameter).ln() + height_weight * F64(pot.height).ln()
+    (not pot.is_promised, noise * rng.float() - size, i)
+  })
+
+  ranked.sort_by(entry => (entry.0, entry.1))
+
+  // A pot usually goes under the lowest roof that clears it, which leaves the rest for taller pots.
+  var shelves: List<Size> = List.filled_by(draft.shelves.size, shelf => shelf)
+  rng.shuffle(edit shelves)
+  if rng.chance(0.8) {
+    shelves.sort_by(shelf => @kiln.headroom(draft.post_heights, shelf))
+  }
+
+  away_from = if rng.chance(0.3) { middle } else { random_point(edit rng, @kiln.shelf_diameter) }
+  ranking_steps = 10 * (@wanted.size + 10)
+  ranking_steps + draft.fill(@kiln, @pots, ranked.map(entry => entry.2), shelves, away_from)
+}
+
+fn random_point(edit rng: random.Rng, reach: Int) -> Point {
+  Point { x: rng.between(-reach, reach), y: rng.between(-reach, reach) }
+}

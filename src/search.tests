@@ -1,0 +1,80 @@
+import ./kiln { PostStock }
+import ./load { Load }
+import ./samples { garage_kiln, pot, random_kiln, random_pots }
+
+fn searched(kiln: Kiln, pots: [Pot], steps: Int = 20_000) -> Load {
+  Load.checked(kiln, pots, "cone 6", search(kiln, pots, "cone 6", steps))
+    else panic("the search broke a rule")
+}
+
+test "a few pots take just one shelf" {
+  load = searched(garage_kiln(), List.filled(4, pot(100, 80)))
+  expect load.waiting() == [] and load.shelf_count() == 1
+}
+
+test "nothing to fire is an empty plan" {
+  expect searched(garage_kiln(), []).plan == Plan { post_heights: [], spots: [] }
+  expect searched(garage_kiln(), [pot(401, 10), pot(10, 546)]).waiting() == [0, 1]
+}
+
+test "a pot that fills the kiln exactly goes in" {
+  expect searched(garage_kiln(), [pot(400, 545)]).waiting() == []
+}
+
+test "the tallest pot goes on top, where it needs no posts" {
+  load = searched(garage_kiln(), [pot(300, 300), pot(300, 90), pot(300, 90)])
+  expect load.waiting() == [] and load.plan.post_heights == [100, 100]
+  expect load.plan.spots[0]?.shelf == 2
+}
+
+test "a small promised pot goes ahead of one that would fill the kiln" {
+  expect searched(garage_kiln(), [pot(400, 545), pot(30, 30, is_promised: true)]).waiting() == [0]
+}
+
+test "the rules hold, and the kiln isn't empty if a pot could go in" (seed: u32) {
+  var rng = random.new(seed)
+  kiln = random_kiln(edit rng)
+  pots = random_pots(edit rng)
+  could_go_in = pots.any(pot => pot.temperature == "cone 6" and kiln.misfit(pot) is none)
+  expect (searched(kiln, pots, steps: 3000).waiting().size < pots.size) == could_go_in
+}
+
+test "other pots never cost a promised pot its place" (seed: u32) {
+  var rng = random.new(seed)
+  kiln = random_kiln(edit rng)
+  pots = random_pots(edit rng)
+  alone = searched(kiln, pots.filter(pot => pot.is_promised), steps: 3000)
+  expect Score.of(searched(kiln, pots, steps: 3000)).promised >= Score.of(alone).promised
+}
+
+// The best (promised pots, bulk) when a shelf holds just one pot, by trying every stack.
+fn best_by_trying_all(pots: [Pot], sets: [Length], room: Int, shelves: Int) -> (Int, Int) {
+  var best = (0, 0)
+  for i, pot in pots {
+    if pot.height + 10 > room - 15 { continue }
+    own = (if pot.is_promised { 1 } else { 0 }, Int(pot.diameter) * pot.diameter * pot.height)
+    if own > best { best = own }
+    for j, posts in sets {
+      if shelves == 1 or pot.height + 10 > posts { continue }
+      above = best_by_trying_all(
+        pots[..i] + pots[i + 1..],
+        sets[..j] + sets[j + 1..],
+        room - 15 - posts,
+        shelves - 1,
+      )
+      both = (own.0 + above.0, own.1 + above.1)
+      if posts + 15 <= room and both > best { best = both }
+    }
+  }
+
+  best
+}
+
+test "with pots too wide to share a shelf, it finds the best load there is" (seed: u32) {
+  var rng = random.new(seed)
+  sets: List<Length> = List.filled_by(3, _ => 50 * rng.between(1, 5))
+  pots = List.filled_by(5, _ => pot(rng.between(200, 300), rng.between(20, 260), rng.chance(0.3)))
+  kiln = Kiln { ..garage_kiln(), posts: sets.map(height => PostStock { height, count: 3 }) }
+  score = Score.of(searched(kiln, pots, steps: 200_000))
+  expect (score.promised, score.bulk) == best_by_trying_all(pots, sets, 570, 4)
+}
