@@ -13,9 +13,31 @@ pub fn Score.add(edit self, pot: Pot) {
   @pots += 1
 }
 
+spec fn promises_kept(load: Load, pot_count: Int) -> Int {
+  range_list(0, pot_count).count(i => load.plan.spots[i] is not none and load.pots[i].is_promised)
+}
+
+spec fn bulk_fired(load: Load, pot_count: Int) -> Int {
+  range_list(0, pot_count).sum(i => {
+    pot = load.pots[i]
+    if load.plan.spots[i] is none { 0 } else { pot.diameter * pot.diameter * pot.height }
+  })
+}
+
+// It fires more promised pots, or as many and at least as much bulk.
+pub spec fn is_no_worse(load: Load, rival: Load) -> Bool {
+  (promises_kept(load, load.pots.size), bulk_fired(load, load.pots.size))
+    >= (promises_kept(rival, rival.pots.size), bulk_fired(rival, rival.pots.size))
+}
+
 pub fn Score.of(load: Load) -> Score {
+  claim result.promised == promises_kept(load, load.pots.size)
+  claim result.bulk == bulk_fired(load, load.pots.size)
+
   var score = Score {}
   for i, pot in load.pots {
+    invariant score.promised == promises_kept(load, i) and score.bulk == bulk_fired(load, i)
+
     if load.plan.spots[i] is not none { score.add(pot) }
   }
 

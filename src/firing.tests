@@ -1,0 +1,46 @@
+import random
+import ./geometry { middle }
+import ./load { Plan, Spot }
+import ./samples { garage_kiln, garage_pots, pot, random_kiln, random_pots }
+
+fn old_score(firing: Firing) -> Score? { firing.old_load.map(load => Score.of(load)) }
+
+test "the example keeps a promise that tallest first breaks" {
+  firing = Firing.at(garage_kiln(), garage_pots(), "cone 6", 200_000)
+  expect Score.of(firing.new_load).promised == 6
+  expect old_score(firing)?.promised == 5
+}
+
+test "even with no time to search, the new load is no worse than the old" (seed: u32) {
+  var rng = random.new(seed)
+  kiln = random_kiln(edit rng)
+  firing = Firing.at(kiln, random_pots(edit rng), "cone 6", 0)
+  expect old_score(firing) is some(score) and Score.of(firing.new_load) >= score
+}
+
+test "a promise decides the temperature, and otherwise the fuller kiln does" {
+  jar = pot(300, 300)
+  bead = Pot { ..pot(20, 20), temperature: "cone 06" }
+  both: List<Text> = ["cone 06", "cone 6"]
+  expect Firing.best(garage_kiln(), [bead, jar], both, 1000).new_load.waiting() == [0]
+
+  promised = Pot { ..bead, is_promised: true }
+  expect Firing.best(garage_kiln(), [promised, jar], both, 1000).new_load.waiting() == [1]
+}
+
+test "a tie between temperatures goes to the first" {
+  pots = [pot(50, 50), Pot { ..pot(50, 50), temperature: "cone 06" }]
+  expect Firing.best(garage_kiln(), pots, ["cone 6", "cone 06"], 1000).new_load.waiting() == [1]
+}
+
+test "an old plan that wins by breaking a rule is set aside" {
+  spot = Spot { shelf: 0, center: middle }
+  OldModule.tallest_first.answer_next(Plan { post_heights: [], spots: [spot, spot] })
+  firing = Firing.at(garage_kiln(), [pot(400, 400), pot(400, 400)], "cone 6", 1000)
+  expect firing.old_load is none and firing.new_load.waiting().size == 1
+}
+
+test "the old clearance check can veto the new plan" {
+  OldModule.check_clearances.answer_next(["pot is too close to a post"])
+  expect Firing.at(garage_kiln(), [pot(100, 100)], "cone 6", 1000) fails Vetoed { .. }
+}
