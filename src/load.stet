@@ -117,6 +117,13 @@ fn footprint(pot: Pot, spot: Spot) -> Circle {
 
 pub fn Load.shelf_count(self) -> Size { @plan.post_heights.size + 1 }
 
+// A load with no pots needs no shelf.
+pub fn Load.shelves_used(self) -> Size {
+  if @plan.spots.all(spot => spot is none) { 0 } else { @shelf_count() }
+}
+
+pub fn Load.has_posts(self, shelf: Size) -> Bool { shelf < @plan.post_heights.size }
+
 pub fn Load.headroom(self, shelf: Size) -> Int { @kiln.headroom(@plan.post_heights, shelf) }
 
 // The positions in `pots` of the pots on one shelf.
@@ -137,6 +144,14 @@ pub fn Load.on_shelf(self, shelf: Size) -> List<Size> {
   }
 
   found
+}
+
+// The pots on one shelf, each with the circle that it covers.
+pub fn Load.contents(self, shelf: Size) -> List<(Pot, Circle)> {
+  @on_shelf(shelf).map(i => {
+    spot = @plan.spots[i] else panic("a pot on a shelf has a spot")
+    (@pots[i], footprint(@pots[i], spot))
+  })
 }
 
 // The positions in `pots` of the pots that are left for next time.
