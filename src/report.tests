@@ -1,5 +1,4 @@
 import random
-import ./geometry { Point, middle }
 import ./load { Plan, Spot }
 import ./old_module { OldModule }
 import ./samples { garage_kiln, pot, random_kiln, random_pots }
