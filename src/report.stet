@@ -7,10 +7,17 @@ import ./kiln { posts_per_shelf }
 import ./load { Load }
 import ./pots { Pot }
 import ./score { Score }
+import ./sketch { sketch }
+
+const legend = """
+  Shelf 1 is the lowest. Each is drawn from above, with the back at the top.
+  Solid circles are posts, * marks a promised pot, and lengths are in mm.
+  """
 
 pub fn report(firing: Firing) -> Text {
   load = firing.new_load
   var sections: List<Text> = ["{headline(load)}\n"]
+  if load.shelves_used() > 0 { sections.push("{legend}\n") }
   for shelf in 0..load.shelves_used() { sections.push(shelf_section(load, shelf)) }
 
   var loads: List<Load> = [load]
@@ -25,19 +32,19 @@ pub fn report(firing: Firing) -> Text {
   sections.join("\n")
 }
 
-pub fn headline(load: Load) -> Text {
+fn headline(load: Load) -> Text {
   temperature = printf.replace_control_chars(load.temperature)
   pots = Score.of(load).pots
   if pots == 0 { return "No pot for {temperature} fits in this kiln." }
   "Fire at {temperature}: {pots.with_noun("pot", "pots")} on {load.shelf_count().with_noun("shelf", "shelves")}."
 }
 
-pub fn shelf_title(load: Load, shelf: Size) -> Text {
+fn shelf_title(load: Load, shelf: Size) -> Text {
   roof = if load.has_posts(shelf) { "posts" } else { "to the lid" }
   "Shelf {shelf + 1}: {load.headroom(shelf)} mm {roof}"
 }
 
-pub fn label(pot: Pot) -> Text {
+fn label(pot: Pot) -> Text {
   name = printf.replace_control_chars(pot.name)
   if pot.is_promised { "{name} (promised)" } else { name }
 }
@@ -54,7 +61,8 @@ fn shelf_section(load: Load, shelf: Size) -> Text {
     ])
   }
 
-  "{shelf_title(load, shelf)}\n" + unicode.format_table(rows, [:right, :left, :right, :right])
+  listing = unicode.format_table(rows, [:right, :left, :right, :right])
+  "{shelf_title(load, shelf)}\n{sketch(load, shelf)}{listing}"
 }
 
 fn direction(offset: Offset, negative: Str, positive: Str) -> Text {

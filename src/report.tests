@@ -12,11 +12,14 @@ test "a report has the shelves, the totals and the reasons" {
     Platter,401,30,cone 6,,
     Tile,50,10,cone 06,yes,3
     """)
-  expect report(Firing.at(garage_kiln(), pots, "cone 6", 1000)) == """
+  firing = Firing.at(garage_kiln(), pots, "cone 6", 1000)
+  expect report(firing) == """
     Fire at cone 6: 1 pot on 1 shelf.
 
+    {legend}
+
     Shelf 1: 555 mm to the lid
-    No.  Pot              Wide  Tall  From the middle
+    {sketch(firing.new_load, 0)}No.  Pot              Wide  Tall  From the middle
       1  Dish (promised)   400    50  0 right, 0 back
 
                            New plan  Old plan
