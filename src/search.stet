@@ -16,7 +16,7 @@ import ./score { Score }
 pub const default_steps = 20_000_000
 
 const most_entrants = 64
-const fewest_entrants = 4
+const sure_entrants = 4
 
 // `steps` is the effort for each round.
 pub fn search(kiln: Kiln, pots: [Pot], temperature: Str, steps: Int) -> Plan {
@@ -54,8 +54,10 @@ fn Contest.new(kiln: Kiln, pots: [Pot], wanted: [Size], steps_per_round: Int) ->
 // Returns a draft that's at least as good as `first`.
 fn Contest.winner(self, take first: Draft) -> Draft {
   var entrants = List<Entrant>(), steps = 0
-  for draft in [first] + @random_stacks() {
-    if steps >= @steps_per_round and entrants.size >= fewest_entrants { break }
+  starts = [first] + @random_stacks()
+  for i, draft in starts {
+    // If the steps run out, there are very many pots, so skip to the stacks with the most shelves.
+    if i > 0 and steps >= @steps_per_round and i < starts.size - sure_entrants { continue }
     var rng = random.stream(1, entrants.size)
     var filled = copy draft
     steps += @refill(edit filled, edit rng)

@@ -78,3 +78,7 @@ test "with pots too wide to share a shelf, it finds the best load there is" (see
   score = Score.of(searched(kiln, pots, steps: 200_000))
   expect (score.promised, score.bulk) == best_by_trying_all(pots, sets, 570, 4)
 }
+
+test "a crowd of small pots gets every shelf, even when there's no time to try every stack" {
+  expect searched(garage_kiln(), List.filled(200, pot(60, 20)), steps: 0).shelf_count() == 4
+}
