@@ -25,6 +25,10 @@ pub fn Firing.at(kiln: Kiln, pots: [Pot], temperature: Str, steps: Int) -> Firin
       and result.new_load.temperature == temperature
   }
 
+  claim if succeeds {
+    OldModule.check_clearances(plan: result.new_load.plan) returned []
+  }
+
   posts = kiln.post_circles()
   old_plan = OldModule.tallest_first(kiln, posts, pots, temperature)
   old_load = Load.checked(kiln, pots, temperature, old_plan)

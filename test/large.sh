@@ -1,0 +1,34 @@
+#!/bin/sh
+# Runs the built program, $PROGRAM, on far more pots than a garage holds, and on the largest sizes.
+set -eu
+kiln=$(dirname "$0")/../examples/kiln.json
+header=name,diameter,height,temperature,promised,count
+
+# Plans a firing, and checks that the pots listed on shelves and as waiting add up to the total.
+expect_every_pot() {
+  "$PROGRAM" "$1" "$2" > out
+  placed=$(grep -cE '[0-9] (left|right), [0-9]+ (front|back)$' out)
+  waiting=$(sed -n '/^Left for next time/,$p' out | awk 'NR > 2 { n += $(NF - 1) } END { print n + 0 }')
+  if [ $((placed + waiting)) != "$3" ]; then
+    echo "$2: $placed placed and $waiting waiting, of $3"
+    exit 1
+  fi
+}
+
+{
+  echo $header
+  awk 'BEGIN { for (i = 0; i < 20000; i++)
+    printf "pot,%d,%d,cone 6,%s,\n", 40 + i * 37 % 211, 15 + i * 53 % 283, i % 10 ? "no" : "yes" }'
+} > studio.csv
+expect_every_pot "$kiln" studio.csv 20000
+
+printf '%s\n' $header bead,9,10,cone6,,1000 bead,12,10,cone6,,1000 > beads.csv
+expect_every_pot "$kiln" beads.csv 2000
+grep -q '^Shelves  *4 ' out
+
+cat > giant.json <<END
+{"height": 10000, "shelf_diameter": 10000, "shelf_thickness": 1, "shelves": 9223372036854775807,
+ "gap": 0, "post_diameter": 3333, "posts": [{"height": 10000, "count": 4294967295}, {"height": 1, "count": 4294967295}]}
+END
+printf '%s\n' $header vat,10000,9999,cone6,,2 tile,3000,1,cone6,yes,50 > giant.csv
+expect_every_pot giant.json giant.csv 52
