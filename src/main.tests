@@ -1,5 +1,7 @@
 // These tests run the real main and the real Python, on a fake disk.
 import system { FakeDisk, FakeEnv, FakeLog, FakeStdout }
+import ./geometry { Circle }
+import ./load { Plan }
 import ./old_module { OldModule }
 import ./samples { kiln_file }
 
@@ -50,4 +52,19 @@ test "a mistake in the input exits with 2, and names the file" {
 test "a plan that the old check refuses isn't printed" {
   OldModule.check_clearances.answer_next(["Mug is too close to a post"])
   refuses("kiln|pots", 1, "the old module's check refused the plan: Mug is too close to a post")
+}
+
+type BrokenModule {}
+
+BrokenModule is OldModule {
+  fn tallest_first(self, _kiln: Kiln, _posts: [Circle], _pots: [Pot], _temperature: Str) -> Plan
+      fails glue.LibraryError {
+    fail glue.LibraryError { message: "division by zero" }
+  }
+
+  forward check_clearances
+}
+
+test "an error in the old module is reported" with OldModule = BrokenModule {} {
+  refuses("kiln|pots", 1, "the old module failed: division by zero")
 }
