@@ -58,7 +58,6 @@ pub proof fn circles_with_a_gap_never_touch(a: Circle, b: Circle, gap: Gap, poin
 
   if covers(a, point) and covers(b, point) {
     distances_add(a.center, point, b.center, a.diameter, b.diameter)
-    squares_rise(a.diameter + b.diameter, a.diameter + b.diameter + 2 * gap)
   }
 }
 
@@ -93,7 +92,6 @@ proof fn triangle_inequality(x: Int, y: Int, u: Int, v: Int, first: Int, second:
   prove squared(x * u + y * v) + squared(x * v - y * u) == (x * x + y * y) * (u * u + v * v)
 
   products_rise(x * x + y * y, first * first, u * u + v * v, second * second)
-  prove squared(x * u + y * v) <= squared(first * second)
   if x * u + y * v > first * second { squares_rise(first * second, x * u + y * v) }
 }
 
