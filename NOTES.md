@@ -18,3 +18,22 @@
 4. Every pot is either placed once or listed as waiting.
 5. Promised pots come first: other pots never cost me a promised pot's place.
 6. The new plan is never worse than the old one.
+
+## Other rules
+- The same files always give the same plan.
+- Temperatures match whatever their case or the spaces around them, and are printed in lower case.
+  Nothing is converted: `cone 6`, `cone 06`, `6` and `1222` are four temperatures.
+- If two temperatures make equally good loads, the one that's first in the list is fired.
+- The old plan is made for the same temperature as the new one. If it's better, it becomes the new
+  plan. If it breaks a rule, the report says so and leaves it out.
+- A pot counts as a solid upright cylinder, so nothing is nested or stacked. "Space filled" is those
+  cylinders' share of a cylinder as wide as a shelf and as tall as the kiln.
+- A pot may reach the edge of its shelf. The space to the kiln's wall is the shelf's own.
+- Positions are whole millimetres, so a hole with less than 2 mm to spare may be missed.
+- The search leaves no shelf empty, and puts the shortest posts lowest.
+- A pot's number is its row in the list, not counting the heading or blank rows. In a drawing, a
+  number that would run into another is left out, and the table below it still has the pot.
+- The list may be separated by commas, semicolons, tabs or bars, and other columns are ignored.
+- A list with no pots is refused, and so is a `--temperature` that no pot has. If there are pots but
+  none fits, the report says so, and that isn't an error.
+- A post may be at most a third as wide as a shelf. Posts of one height that are listed twice add up.
