@@ -1,6 +1,6 @@
 // The kiln and the furniture that the potter owns, as given in the kiln's file.
 import json { Json }
-import ./geometry { Circle, Gap, Length, Point, within_shelf }
+import ./geometry { Circle, Gap, Length, Point, apart, within_shelf }
 import ./pots { Pot }
 
 pub const posts_per_shelf = 3
@@ -35,7 +35,20 @@ pub fn Kiln.posts_owned(self, height: Length) -> Int {
 // in the same places on every shelf, so that the weight goes straight down.
 pub fn Kiln.post_circles(self) -> [Circle; 3] {
   claim every post in result {
-    post.diameter == @post_diameter and within_shelf(post, @shelf_diameter)
+    post.diameter == @post_diameter
+      and within_shelf(post, @shelf_diameter)
+      and is_at_edge(post, @shelf_diameter)
+  }
+
+  claim are_evenly_spaced(back: result[0].center, left: result[1].center, right: result[2].center)
+
+  // The harms: posts that can't all be set down, and a shelf above them that tips. On a shelf of 4
+  // mm or less, rounding puts the front posts level with the middle.
+  claim apart(result[0], result[1], 0)
+    and apart(result[0], result[2], 0)
+    and apart(result[1], result[2], 0)
+  claim if @shelf_diameter > 4 {
+    surround_the_middle(result[0].center, result[1].center, result[2].center)
   }
 
   reach = (@shelf_diameter - @post_diameter) / 2
@@ -46,6 +59,27 @@ pub fn Kiln.post_circles(self) -> [Circle; 3] {
     Circle { center: Point { x: -side, y: -front }, diameter: @post_diameter },
     Circle { center: Point { x: side, y: -front }, diameter: @post_diameter },
   ]
+}
+
+// Positions are whole millimetres, so this says that it's less than 2 mm from the edge.
+spec fn is_at_edge(post: Circle, shelf_diameter: Int) -> Bool {
+  not within_shelf(post, shelf_diameter - 4)
+}
+
+// One is straight back, and the others mirror each other half as far to the front, to the
+// millimetre. Points on a circle that are placed so are a third of a turn apart.
+spec fn are_evenly_spaced(back: Point, left: Point, right: Point) -> Bool {
+  back.x == 0
+    and back.y > 0
+    and right.x > 0
+    and left.x == -right.x
+    and left.y == right.y
+    and 0 <= back.y + 2 * right.y <= 1
+}
+
+// Going from a to b to c, the shelf's middle is always on the left, so it's inside their triangle.
+spec fn surround_the_middle(a: Point, b: Point, c: Point) -> Bool {
+  a.x * b.y > a.y * b.x and b.x * c.y > b.y * c.x and c.x * a.y > c.y * a.x
 }
 
 // The height between the top shelf and the lid, when the shelves below it have these posts. It's

@@ -1,3 +1,5 @@
+import math { tau }
+
 const example: Str = embed "../examples/kiln.json"
 
 fn refusal(old_text: Str, new_text: Str) -> Text {
@@ -16,6 +18,20 @@ test "a mistake in the kiln's file is refused, with the reason" {
 test "the posts stand evenly around the edge" {
   expect Kiln.parse(example).post_circles().map(post => (post.center.x, post.center.y))
     == [(0, 182), (-157, -91), (157, -91)]
+}
+
+test "on a shelf of any size, each post is within 1.5 mm of its third of the edge" {
+  example_kiln = Kiln.parse(example)
+  for shelf_diameter in 3..=10_000 {
+    for post_diameter in [1, shelf_diameter / 3] {
+      reach = F64(shelf_diameter - post_diameter) / 2.0
+      for third, post in (Kiln { ..example_kiln, shelf_diameter, post_diameter }).post_circles() {
+        angle = tau / 4.0 + F64(third) * tau / 3.0
+        (x, y) = (reach * angle.cos(), reach * angle.sin())
+        expect (F64(post.center.x) - x).hypot(F64(post.center.y) - y) < 1.5
+      }
+    }
+  }
 }
 
 test "the top shelf has what the shelves and posts leave" {

@@ -1,7 +1,8 @@
 import random
 import ./load { Plan, Spot }
 import ./old_module { OldModule }
-import ./samples { garage_kiln, pot, random_kiln, random_pots }
+import ./page { Page, name_on_page }
+import ./samples { garage_kiln, garage_pots, pot, random_kiln, random_pots }
 
 test "a report has the shelves, the totals and the reasons" {
   pots = pots.parse("""
@@ -72,4 +73,87 @@ test "the printed page has every pot once: on a shelf, or counted as waiting" (s
 
     expect placed + left == 1
   }
+}
+
+fn expect_page_to_give_its_load(firing: Firing) {
+  load = firing.new_load
+  page = Page.read(report(firing))
+  followed = page.load(load.kiln, load.pots) else panic("following the page breaks a rule")
+  expect followed.temperature == load.temperature
+  expect followed.plan.post_heights == load.plan.post_heights
+  for shelf in 0..load.shelf_count() { expect followed.contents(shelf) == load.contents(shelf) }
+  for shelf, printed in page.shelves { expect printed.drawing == sketch(load, shelf) }
+}
+
+test "following the example's page builds the load that was checked" {
+  firing = Firing.at(garage_kiln(), garage_pots(), "cone 6", 200_000)
+  expect Set.of(firing.new_load.plan.post_heights).size > 1
+  expect_page_to_give_its_load(firing)
+}
+
+test "following any page builds the load that was checked" (seed: u32) {
+  var rng = random.new(seed)
+  kiln = random_kiln(edit rng)
+  expect_page_to_give_its_load(Firing.at(kiln, random_pots(edit rng), "cone 6", 1000))
+}
+
+fn Load.count_waiting(self, is_counted: fn(Pot) -> Bool) -> Int {
+  List.filled_by(@pots.size, i => i).count(i => @plan.spots[i] is none and is_counted(@pots[i]))
+}
+
+// The load's column of the totals, worked out from its spots alone.
+fn Load.expected_totals(self) -> List<Text> {
+  var volume = 0.0, shelves = 0
+  for i, pot in @pots {
+    spot = @plan.spots[i] else continue
+    volume += F64(pot.diameter).powi(2) * F64(pot.height)
+    shelves = max(shelves, spot.shelf + 1)
+  }
+
+  waiting = @count_waiting(_ => true)
+  [
+    "{@pots.size - waiting}",
+    "{waiting}",
+    "{@count_waiting(pot => pot.is_promised)}",
+    "{(100.0 * volume / (F64(@kiln.shelf_diameter).powi(2) * F64(@kiln.height))).round()}%",
+    "{shelves}",
+    "{3 * max(shelves - 1, 0)}",
+  ]
+}
+
+test "the comparison gives each plan's own totals and waiting pots" (seed: u32) {
+  var rng = random.new(seed)
+  kiln = random_kiln(edit rng)
+  rows = random_pots(edit rng)
+  firing =
+    Firing.at(kiln, rows.flat_map(pot => List.filled(1 + pot.number % 2, pot)), "cone 6", 1000)
+  (new_load, old_load) = (firing.new_load, firing.old_load else panic("the old plan is valid"))
+  page = Page.read(report(firing))
+  expect page.totals.map(row => row[1]) == new_load.expected_totals()
+  expect page.totals.map(row => row[2]) == old_load.expected_totals()
+
+  var leftovers = List<List<Text>>()
+  for pot in rows {
+    counts = [new_load, old_load].map(load => "{load.count_waiting(other => other == pot)}")
+    if counts != ["0", "0"] {
+      leftovers.push(["{pot.number}", name_on_page(pot), why_waiting(new_load, pot)] + counts)
+    }
+  }
+
+  expect page.leftovers == leftovers
+}
+
+test "the headline counts the pots and the shelves" {
+  firing = Firing.at(garage_kiln(), List.filled(3, pot(300, 90)) + [pot(500, 50)], "cone 6", 1000)
+  expect Page.read(report(firing)).headline == "Fire at cone 6: 3 pots on 3 shelves."
+}
+
+test "a name or a temperature can't add a line to the page, or reverse its numbers" {
+  forged = "x\u{202e}\nShelf 2: 50 mm posts"
+  pots = [
+    Pot { ..pot(50, 50), name: forged, temperature: forged },
+    Pot { ..pot(50, 50), name: forged },
+  ]
+  text = report(Firing.at(garage_kiln(), pots, each(forged, "cone 6"), 1000))
+  expect not text.contains("\nShelf 2") and not text.contains("\u{202e}")
 }
