@@ -119,15 +119,31 @@ pub fn Load.shelf_count(self) -> Size { @plan.post_heights.size + 1 }
 
 // A load with no pots needs no shelf.
 pub fn Load.shelves_used(self) -> Size {
+  claim every place in @plan.spots {
+    if place is some(spot) {
+      spot.shelf < result and result == @plan.post_heights.size + 1
+    }
+  }
+
   if @plan.spots.all(spot => spot is none) { 0 } else { @shelf_count() }
 }
 
 pub fn Load.has_posts(self, shelf: Size) -> Bool { shelf < @plan.post_heights.size }
 
-pub fn Load.headroom(self, shelf: Size) -> Int { @kiln.headroom(@plan.post_heights, shelf) }
+pub fn Load.headroom(self, shelf: Size) -> Int {
+  claim result
+    == if shelf < @plan.post_heights.size {
+      @plan.post_heights[shelf]
+    } else {
+      @kiln.height - stack_height(@kiln, @plan.post_heights)
+    }
+
+  @kiln.headroom(@plan.post_heights, shelf)
+}
 
 // The positions in `pots` of the pots on one shelf.
 pub fn Load.on_shelf(self, shelf: Size) -> List<Size> {
+  claim every i in result { i < @pots.size }
   claim every i in 0..@pots.size {
     result.count(each => each == i)
       == if @plan.spots[i] is some(spot) and spot.shelf == shelf { 1 } else { 0 }
@@ -148,6 +164,13 @@ pub fn Load.on_shelf(self, shelf: Size) -> List<Size> {
 
 // The pots on one shelf, each with the circle that it covers.
 pub fn Load.contents(self, shelf: Size) -> List<(Pot, Circle)> {
+  claim result.size == @on_shelf(shelf).size
+  claim every row, i in @on_shelf(shelf) {
+    result[row].0 == @pots[i]
+      and result[row].1.diameter == @pots[i].diameter
+      and @plan.spots[i] == Spot { shelf, center: result[row].1.center }
+  }
+
   @on_shelf(shelf).map(i => {
     spot = @plan.spots[i] else panic("a pot on a shelf has a spot")
     (@pots[i], footprint(@pots[i], spot))
@@ -156,6 +179,7 @@ pub fn Load.contents(self, shelf: Size) -> List<(Pot, Circle)> {
 
 // The positions in `pots` of the pots that are left for next time.
 pub fn Load.waiting(self) -> List<Size> {
+  claim every i in result { i < @pots.size }
   claim every i in 0..@pots.size {
     result.count(each => each == i) == if @plan.spots[i] is none { 1 } else { 0 }
   }

@@ -61,6 +61,11 @@ fn plan(kiln: Kiln, ready: [Pot], temperatures: [Text]) -> Firing {
 }
 
 fn run(options: Options) {
+  // What's printed is the report of the firing that was chosen, whole, and nothing else.
+  claim if succeeds {
+    last Firing.best returned chosen and io.printed() == report(chosen)
+  }
+
   kiln = read_file(options.kiln, text => Kiln.parse(text))
   ready = read_file(options.pots, text => pots.parse(text))
   if ready.is_empty() {

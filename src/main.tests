@@ -3,7 +3,8 @@ import system { FakeDisk, FakeEnv, FakeLog, FakeStdout }
 import ./geometry { Circle }
 import ./load { Plan }
 import ./old_module { OldModule }
-import ./samples { kiln_file }
+import ./page { Page }
+import ./samples { garage_kiln, kiln_file }
 
 const header = "name,diameter,height,temperature,promised,count\n"
 
@@ -40,6 +41,14 @@ test "it fires the temperature that keeps a promise" {
 test "the potter may choose another temperature" {
   expect shelves("kiln|pots|--temperature|Cone 6") == 0
   expect Stdout.out.starts_with("Fire at cone 6: 2 pots on 1 shelf.\n")
+}
+
+test "following the page loads every pot of the file, and keeps the rules" {
+  list = header + "Dish,300,30,cone 6,,\nBowl,300,90,cone 6,yes,2\nJug,120,200,cone 6,,3\n"
+  Fs.files["stack"] = copy list.bytes
+  expect shelves("kiln|stack") == 0
+  load = Page.read(Stdout.out.utf8_lossy()).load(garage_kiln(), pots.parse(list))
+  expect load is some(followed) and followed.waiting() == [] and followed.shelf_count() == 4
 }
 
 test "a mistake in the input exits with 2, and names the file" {
