@@ -1,6 +1,6 @@
 // The new load for the next firing, beside the one that the old module would have made.
 import ./kiln { Kiln }
-import ./load { Load }
+import ./load { Load, keeps_rules }
 import ./old_module { OldModule }
 import ./pots { Pot }
 import ./score { Score, is_no_worse }
@@ -29,6 +29,23 @@ pub fn Firing.at(kiln: Kiln, pots: [Pot], temperature: Str, steps: Int) -> Firin
     OldModule.check_clearances(plan: result.new_load.plan) returned []
   }
 
+  // The old load is the old module's plan for these pots, and is left out only if it breaks a rule.
+  claim if succeeds {
+    any OldModule.tallest_first(
+      asked_kiln, asked_posts, asked_pots, asked_temperature,
+    ) returned plan {
+      asked_kiln == kiln
+        and asked_posts == kiln.post_circles()
+        and asked_pots == pots
+        and asked_temperature == temperature
+        and if result.old_load is some(old_load) {
+          old_load.plan == plan
+        } else {
+          not keeps_rules(kiln, pots, temperature, plan)
+        }
+    }
+  }
+
   posts = kiln.post_circles()
   old_plan = OldModule.tallest_first(kiln, posts, pots, temperature)
   old_load = Load.checked(kiln, pots, temperature, old_plan)
@@ -49,6 +66,19 @@ pub fn Firing.best(kiln: Kiln, pots: [Pot], temperatures: [Text], steps: Int) ->
     result.new_load.kiln == kiln
       and result.new_load.pots == pots
       and temperatures.has(result.new_load.temperature)
+  }
+
+  // Each temperature is tried with all of the pots and the full effort, and none does better.
+  claim before Firing.at(asked_kiln, asked_pots, _, asked_steps) {
+    asked_kiln == kiln and asked_pots == pots and asked_steps == steps
+  }
+
+  claim if succeeds {
+    Firing.at returned result and every label in temperatures {
+      any Firing.at(temperature: tried) returned other {
+        tried == label and is_no_worse(result.new_load, other.new_load)
+      }
+    }
   }
 
   var best = Firing.at(kiln, pots, temperatures[0], steps)

@@ -33,6 +33,23 @@ test "a tie between temperatures goes to the first" {
   expect Firing.best(garage_kiln(), pots, ["cone 6", "cone 06"], 1000).new_load.waiting() == [1]
 }
 
+test "the best of three temperatures is fired, wherever it is in the list" {
+  labels: List<Text> = ["cone 06", "cone 6", "cone 10"]
+  (best, second) = (each(0..3), each(0..3))
+  pots = List.filled_by(3, i => {
+    height = if i == best { 300 } else if i == second { 200 } else { 100 }
+    Pot { ..pot(100, height), temperature: labels[i] }
+  })
+
+  expect Firing.best(garage_kiln(), pots, labels, 1000).new_load.temperature == labels[best]
+}
+
+test "with equal volume, more pots make the better load" {
+  tall = Pot { ..pot(100, 100), temperature: "cone 06" }
+  pots = [tall, pot(100, 50), pot(100, 50)]
+  expect Firing.best(garage_kiln(), pots, ["cone 06", "cone 6"], 1000).new_load.waiting() == [0]
+}
+
 test "an old plan that wins by breaking a rule is set aside" {
   spot = Spot { shelf: 0, center: middle }
   OldModule.tallest_first.answer_next(Plan { post_heights: [], spots: [spot, spot] })

@@ -61,6 +61,18 @@ fn plan(kiln: Kiln, ready: [Pot], temperatures: [Text]) -> Firing {
 }
 
 fn run(options: Options) {
+  // The firing is planned for the two files. Unless the potter chose one temperature, it's the best
+  // of all that the pots have.
+  claim before Firing.best(kiln, ready, temperatures, _) {
+    Kiln.parse returned kiln
+      and pots.parse returned ready
+      and if options.temperature is some(asked) {
+        temperatures == [pots.temperature_key(asked)]
+      } else {
+        every pot in ready { temperatures.has(pot.temperature) }
+      }
+  }
+
   // What's printed is the report of the firing that was chosen, whole, and nothing else.
   claim if succeeds {
     last Firing.best returned chosen and io.printed() == report(chosen)

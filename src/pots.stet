@@ -19,7 +19,11 @@ pub fn Pot.bulk(self) -> Int { @diameter * @diameter * @height }
 pub fn temperature_key(label: Str) -> Text { unicode.name_key(label) }
 
 // The different temperatures, in the order that they first appear.
-pub fn temperatures(pots: [Pot]) -> List<Text> { Set.of(pots.map(pot => pot.temperature)).keys() }
+pub fn temperatures(pots: [Pot]) -> List<Text> {
+  claim every pot in pots { result.has(pot.temperature) }
+
+  Set.of(pots.map(pot => pot.temperature)).keys()
+}
 
 type Label = Text where not unicode.trim(it).is_empty(), "can't be blank"
 type Count = Int where 1 <= it <= 1000

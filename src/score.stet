@@ -24,19 +24,27 @@ spec fn bulk_fired(load: Load, pot_count: Int) -> Int {
   })
 }
 
-// It fires more promised pots, or as many and at least as much bulk.
-pub spec fn is_no_worse(load: Load, rival: Load) -> Bool {
-  (promises_kept(load, load.pots.size), bulk_fired(load, load.pots.size))
-    >= (promises_kept(rival, rival.pots.size), bulk_fired(rival, rival.pots.size))
+spec fn pots_fired(load: Load, pot_count: Int) -> Int {
+  range_list(0, pot_count).count(i => load.plan.spots[i] is not none)
 }
+
+// Promised pots count first, then bulk, and then the number of pots.
+spec fn merit(load: Load) -> (Int, Int, Int) {
+  all = load.pots.size
+  (promises_kept(load, all), bulk_fired(load, all), pots_fired(load, all))
+}
+
+pub spec fn is_no_worse(load: Load, rival: Load) -> Bool { merit(load) >= merit(rival) }
 
 pub fn Score.of(load: Load) -> Score {
   claim result.promised == promises_kept(load, load.pots.size)
   claim result.bulk == bulk_fired(load, load.pots.size)
+  claim result.pots == pots_fired(load, load.pots.size)
 
   var score = Score {}
   for i, pot in load.pots {
     invariant score.promised == promises_kept(load, i) and score.bulk == bulk_fired(load, i)
+    invariant score.pots == pots_fired(load, i)
 
     if load.plan.spots[i] is not none { score.add(pot) }
   }
