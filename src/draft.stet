@@ -1,7 +1,7 @@
 // A load that's still being worked out: shelves can be restacked, and pots put in and taken out.
 import ./geometry { Circle, Length, Point }
 import ./kiln { Kiln }
-import ./load { Plan, Spot }
+import ./load { Load, Plan, Spot }
 import ./packing { Surface }
 import ./pots { Pot }
 import ./score { Score }
@@ -19,6 +19,17 @@ pub type Shelf {
 pub type Draft { pub readonly post_heights: List<Length>, pub readonly shelves: List<Shelf> }
 
 pub fn Draft.empty() -> Draft { Draft { post_heights: [], shelves: [Shelf {}] } }
+
+pub fn Draft.of(load: Load) -> Draft {
+  var shelves = List.filled(load.shelf_count(), Shelf {})
+  for i, pot in load.pots {
+    spot = load.plan.spots[i] else continue
+    circle = Circle { center: spot.center, diameter: pot.diameter }
+    shelves[spot.shelf].placed.push(Placed { pot: i, height: pot.height, circle })
+  }
+
+  Draft { post_heights: load.plan.post_heights, shelves }
+}
 
 // Adds an empty shelf under the top one, if there's furniture for it.
 pub fn Draft.add_shelf(edit self, kiln: Kiln, post_height: Length) {

@@ -1,6 +1,7 @@
 import random
 import ./geometry { middle }
-import ./load { Plan, Spot }
+import ./kiln { PostStock }
+import ./pots { temperatures }
 import ./samples { garage_kiln, garage_pots, pot, random_kiln, random_pots }
 
 fn old_score(firing: Firing) -> Score? { firing.old_load.map(load => Score.of(load)) }
@@ -16,6 +17,34 @@ test "even with no time to search, the new load is no worse than the old" (seed:
   kiln = random_kiln(edit rng)
   firing = Firing.at(kiln, random_pots(edit rng), "cone 6", 0)
   expect old_score(firing) is some(score) and Score.of(firing.new_load) >= score
+}
+
+fn promises_fired(kiln: Kiln, pots: [Pot], steps: Int) -> Int {
+  if pots.is_empty() { return 0 }
+  Score.of(Firing.best(kiln, pots, temperatures(pots), steps).new_load).promised
+}
+
+test "other pots never cost a promised pot its place, whichever plan wins" (seed: u32) {
+  var rng = random.new(seed)
+  kiln = random_kiln(edit rng)
+  var pots = random_pots(edit rng)
+
+  // Many promises and little time make the old plan win more often.
+  if rng.chance(0.5) {
+    for edit pot in pots { pot.is_promised = not pot.is_promised }
+  }
+
+  steps = if rng.chance(0.5) { 0 } else { 3000 }
+  expect promises_fired(kiln, pots, steps)
+    >= promises_fired(kiln, pots.filter(pot => pot.is_promised), steps)
+}
+
+test "a jar that spoils the old plan doesn't cost the places that it had for promised pots" {
+  posts = [25, 50, 75, 100, 150, 200].map(height => PostStock { height, count: 33 })
+  kiln = Kiln { ..garage_kiln(), shelves: 12, posts }
+  plates = List.filled(12, pot(300, 15, is_promised: true))
+  expect promises_fired(kiln, plates, steps: 0) == 12
+  expect promises_fired(kiln, [pot(200, 190)] + plates, steps: 0) == 12
 }
 
 test "a promise decides the temperature, and otherwise the fuller kiln does" {

@@ -100,6 +100,19 @@ pub fn Load.checked(kiln: Kiln, pots: [Pot], temperature: Str, plan: Plan) -> Lo
   Load { kiln, pots, temperature, plan }
 }
 
+// A load in which every pot waits.
+pub fn Load.empty(kiln: Kiln, pots: [Pot], temperature: Str) -> Load {
+  claim result.kiln == kiln and result.pots == pots and result.temperature == temperature
+  claim result.plan.post_heights == [] and every spot in result.plan.spots { spot is none }
+
+  Load {
+    kiln,
+    pots,
+    temperature,
+    plan: Plan { post_heights: [], spots: List.filled(pots.size, none) },
+  }
+}
+
 fn has_room(kiln: Kiln, post_heights: [Length], pot: Pot, spot: Spot) -> Bool {
   claim result == stands_clear(kiln, post_heights, pot, spot)
 
@@ -113,6 +126,11 @@ fn has_room(kiln: Kiln, post_heights: [Length], pot: Pot, spot: Spot) -> Bool {
 
 fn footprint(pot: Pot, spot: Spot) -> Circle {
   Circle { center: spot.center, diameter: pot.diameter }
+}
+
+// It has the load's temperature, and would fit if the kiln were empty.
+pub fn Load.could_take(self, pot: Pot) -> Bool {
+  pot.temperature == @temperature and @kiln.misfit(pot) is none
 }
 
 pub fn Load.shelf_count(self) -> Size { @plan.post_heights.size + 1 }

@@ -8,7 +8,7 @@ import random
 import ./draft { Draft }
 import ./geometry { Circle, Length, Point, middle }
 import ./kiln { Kiln, posts_per_shelf }
-import ./load { Plan }
+import ./load { Load, Plan }
 import ./pots { Pot }
 import ./score { Score }
 
@@ -18,18 +18,14 @@ pub const default_steps = 20_000_000
 const most_entrants = 64
 const sure_entrants = 4
 
-// `steps` is the effort for each round.
-pub fn search(kiln: Kiln, pots: [Pot], temperature: Str, steps: Int) -> Plan {
+// Looks for a better plan than `start`'s, for the same pots. `steps` is the effort for each round.
+pub fn search(start: Load, steps: Int) -> Plan {
   var wanted = List<Size>()
-  for i, pot in pots {
-    if pot.temperature == temperature and kiln.misfit(pot) is none { wanted.push(i) }
+  for i, pot in start.pots {
+    if start.could_take(pot) { wanted.push(i) }
   }
 
-  // The promised pots get a search to themselves, which the others can then only add to.
-  promised = wanted.filter(i => pots[i].is_promised)
-  var best = Contest.new(kiln, pots, promised, steps).winner(Draft.empty())
-  if promised.size < wanted.size { best = Contest.new(kiln, pots, wanted, steps).winner(best) }
-  best.plan(pots.size)
+  Contest.new(start.kiln, start.pots, wanted, steps).winner(Draft.of(start)).plan(start.pots.size)
 }
 
 type Contest {

@@ -1,10 +1,13 @@
 import ./kiln { PostStock }
-import ./load { Load }
 import ./samples { garage_kiln, pot, random_kiln, random_pots }
 
-fn searched(kiln: Kiln, pots: [Pot], steps: Int = 20_000) -> Load {
-  Load.checked(kiln, pots, "cone 6", search(kiln, pots, "cone 6", steps))
+fn searched_from(start: Load, steps: Int) -> Load {
+  Load.checked(start.kiln, start.pots, start.temperature, search(start, steps))
     else panic("the search broke a rule")
+}
+
+fn searched(kiln: Kiln, pots: [Pot], steps: Int = 20_000) -> Load {
+  searched_from(Load.empty(kiln, pots, "cone 6"), steps)
 }
 
 test "a few pots take just one shelf" {
@@ -39,12 +42,11 @@ test "the rules hold, and the kiln isn't empty if a pot could go in" (seed: u32)
   expect (searched(kiln, pots, steps: 3000).waiting().size < pots.size) == could_go_in
 }
 
-test "other pots never cost a promised pot its place" (seed: u32) {
+test "even with no time, the search keeps all that its start had gained" (seed: u32) {
   var rng = random.new(seed)
   kiln = random_kiln(edit rng)
-  pots = random_pots(edit rng)
-  alone = searched(kiln, pots.filter(pot => pot.is_promised), steps: 3000)
-  expect Score.of(searched(kiln, pots, steps: 3000)).promised >= Score.of(alone).promised
+  start = searched(kiln, random_pots(edit rng), steps: 3000)
+  expect Score.of(searched_from(start, steps: 0)) >= Score.of(start)
 }
 
 // The best (promised pots, bulk) when a shelf holds just one pot, by trying every stack.

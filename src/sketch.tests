@@ -90,7 +90,7 @@ test "a drawing has its shelf's pots and posts in their places, and nothing else
   var rng = random.new(seed)
   kiln = random_kiln(edit rng)
   pots = random_pots(edit rng)
-  load = Load.checked(kiln, pots, "cone 6", search(kiln, pots, "cone 6", 0))
+  load = Load.checked(kiln, pots, "cone 6", search(Load.empty(kiln, pots, "cone 6"), 0))
     else panic("the plan is valid")
   shelf = rng.below(load.shelf_count())
   picture = Picture.read(sketch(load, shelf))

@@ -26,6 +26,23 @@ printf '%s\n' $header bead,9,10,cone6,,1000 bead,12,10,cone6,,1000 > beads.csv
 expect_every_pot "$kiln" beads.csv 2000
 grep -q '^Shelves  *4 ' out
 
+# The old plan beats the search on these promised favors, until a jar makes it use tall posts.
+cat > tall.json <<END
+{"height": 570, "shelf_diameter": 400, "shelf_thickness": 15, "shelves": 12, "gap": 10, "post_diameter": 35,
+ "posts": [{"height": 25, "count": 33}, {"height": 50, "count": 12}, {"height": 75, "count": 12},
+  {"height": 100, "count": 12}, {"height": 150, "count": 6}, {"height": 200, "count": 6}, {"height": 250, "count": 6}]}
+END
+promised_waiting() { awk '/^Promised pots waiting/ { print $4 }' out; }
+printf '%s\n' $header favor,25,8,cone6,yes,1000 favor,25,8,cone6,yes,500 > favors.csv
+expect_every_pot tall.json favors.csv 1500
+without_jar=$(promised_waiting)
+echo jar,200,200,cone6,, >> favors.csv
+expect_every_pot tall.json favors.csv 1501
+if [ "$(promised_waiting)" -gt "$without_jar" ]; then
+  echo "a jar left $(promised_waiting) promised pots waiting, and not $without_jar"
+  exit 1
+fi
+
 cat > giant.json <<END
 {"height": 10000, "shelf_diameter": 10000, "shelf_thickness": 1, "shelves": 9223372036854775807,
  "gap": 0, "post_diameter": 3333, "posts": [{"height": 10000, "count": 4294967295}, {"height": 1, "count": 4294967295}]}
