@@ -30,6 +30,64 @@ test "cone 06 isn't cone 6" {
   expect temperatures(parse("{header}a,1,1,6,,\nb,1,1,06,,\nc,1,1, 6,,\n")) == ["6", "06"]
 }
 
+test "temperatures match if they differ only in case or the spaces around them" {
+  different = [
+    "6", "06", "6.5", "6,5", "-6", "6+", "60", "cone 6", "cone6", "1222", "1222 F", "1222 C",
+  ]
+  expect Set.of(different.map(temperature_key)).size == different.size
+  expect temperatures(parse("{header}a,1,1,Cône 6,,\nb,1,1,\u{a0}CÔNE 6 ,,\n")) == ["cône 6"]
+}
+
+table Answer | cell: Str | is_promised: Bool {
+  yes        | "yes"     | true
+  loud_yes   | " YES "   | true
+  no         | "no"      | false
+  loud_no    | "No"      | false
+  unanswered | ""        | false
+}
+
+type Line =
+  | blank
+  | empty_cells
+  | pots(diameter: Length, height: Length, cone: u8, Answer, count: Count?)
+
+type Lines = List<Line> where it.size <= 8
+
+test "every pot of a file is read as written, whatever lies between the rows" (lines: Lines) {
+  var text = Text(header), expected = List<Pot>(), number = 0
+  for line in lines {
+    match line {
+      :blank => text.add("\n")
+      :empty_cells => text.add(", ,,,,\n")
+      :pots(diameter, height, cone, answer, count) => {
+        number += 1
+        amount = count.map(n => "{n}") else ""
+        text.add("Pot {number},{diameter},{height},Cone {cone},{answer.cell},{amount}\n")
+        pot = Pot {
+          number,
+          name: "Pot {number}",
+          diameter,
+          height,
+          temperature: "cone {cone}",
+          is_promised: answer.is_promised,
+        }
+
+        expected += List.filled(count else 1, pot)
+      }
+    }
+  }
+
+  expect parse(text.replace(",", each(",", ";", "\t", "|"))) == expected
+}
+
+test "a row that's only partly filled in is refused, and never skipped" {
+  expect refusal("{header},100,90,6,,\n") == "name: can't be blank, on line 2"
+  expect refusal("{header}Mug,,,,,\n")
+    == "diameter: is empty, but must be a whole number, on line 2"
+  expect refusal("{header}Mug,100,90,6\n")
+    == "a row has a different number of cells than the header, on line 2"
+}
+
 test "a mistake is refused, with its line" {
   expect refusal("{header}Mug,0,90,6,,\n") == "diameter: must be 1 to 10000, on line 2"
   expect refusal("{header}Mug,100,9.5,6,,\n") == "height: must be a whole number, on line 2"
