@@ -1,6 +1,7 @@
 // These tests call the real Python, in its sandbox.
 import random
 import ./geometry { Offset, Point }
+import ./kiln { PostStock }
 import ./load { Load, Spot }
 import ./samples { garage_kiln, pot, random_kiln, random_pots }
 
@@ -12,6 +13,25 @@ test "the tallest pot that's left sets each shelf's height" {
   plan = OldModule.tallest_first(kiln, kiln.post_circles(), pots, "cone 6")
   expect plan.post_heights == [200, 100]
   expect plan.spots.filter_map(spot => spot?.shelf) == [2, 0, 1]
+}
+
+test "the old module is told of all the posts, even if a height is listed twice" {
+  posts: List<PostStock> = [
+    PostStock { height: 100, count: 5 },
+    PostStock { height: 100, count: 4 },
+  ]
+  kiln = Kiln { ..garage_kiln(), posts }
+  plan = OldModule.tallest_first(kiln, kiln.post_circles(), List.filled(5, pot(300, 90)), "cone 6")
+  expect plan.post_heights == [100, 100, 100]
+}
+
+test "the old module's places come back as it chose them: from the back, and from the left" {
+  kiln = garage_kiln()
+  pots = [pot(100, 50), pot(100, 50)]
+  plan = OldModule.tallest_first(kiln, kiln.post_circles(), pots, "cone 6")
+
+  // Its grid is 5 mm here. No row behind 105 has a point that's on the shelf and clears the first.
+  expect plan.spots == [at(0, 0, 150), at(0, -105, 105)]
 }
 
 test "the old plans keep the rules" (seed: u32) {

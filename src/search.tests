@@ -1,3 +1,4 @@
+import ./firing { Firing }
 import ./kiln { PostStock }
 import ./samples { garage_kiln, pot, random_kiln, random_pots }
 
@@ -32,6 +33,11 @@ test "the tallest pot goes on top, where it needs no posts" {
 
 test "a small promised pot goes ahead of one that would fill the kiln" {
   expect searched(garage_kiln(), [pot(400, 545), pot(30, 30, is_promised: true)]).waiting() == [0]
+}
+
+test "even with no time, a promised pot goes in ahead of a crowd of larger ones" {
+  pots = List.filled(50, pot(400, 545)) + [pot(30, 30, is_promised: true)]
+  expect searched(garage_kiln(), pots, steps: 0).on_shelf(0) == [50]
 }
 
 test "the rules hold, and the kiln isn't empty if a pot could go in" (seed: u32) {
@@ -77,8 +83,12 @@ test "with pots too wide to share a shelf, it finds the best load there is" (see
   sets: List<Length> = List.filled_by(3, _ => 50 * rng.between(1, 5))
   pots = List.filled_by(5, _ => pot(rng.between(200, 300), rng.between(20, 260), rng.chance(0.3)))
   kiln = Kiln { ..garage_kiln(), posts: sets.map(height => PostStock { height, count: 3 }) }
-  score = Score.of(searched(kiln, pots, steps: 200_000))
-  expect (score.promised, score.bulk) == best_by_trying_all(pots, sets, 570, 4)
+
+  // A firing plans the promised pots first, and the search then goes on from there.
+  for load in [searched(kiln, pots, 200_000), Firing.at(kiln, pots, "cone 6", 200_000).new_load] {
+    score = Score.of(load)
+    expect (score.promised, score.bulk) == best_by_trying_all(pots, sets, 570, 4)
+  }
 }
 
 test "a crowd of small pots gets every shelf, even when there's no time to try every stack" {

@@ -22,6 +22,7 @@ expect_text() {
 expect_exit 0 "$PROGRAM" "$examples/kiln.json" "$examples/pots.csv"
 expect_text out 'Fire at cone 6'
 grep -q '^Promised pots waiting  *0  *1$' out
+grep -q '^Space filled  *37%  *30%$' out
 
 # The same input gives the same plan.
 mv out first
@@ -30,6 +31,12 @@ diff first out
 
 expect_exit 2 "$PROGRAM" "$examples/kiln.json" missing
 expect_text err 'no such file or folder'
+
+# A page that couldn't be written is never taken for a whole one.
+if [ -e /dev/full ]; then
+  expect_exit 3 sh -c '"$@" > /dev/full' sh "$PROGRAM" "$examples/kiln.json" "$examples/pots.csv"
+  expect_text err 'the output is incomplete'
+fi
 
 expect_exit 0 "$PROGRAM" --help
 expect_text out usage
