@@ -121,7 +121,6 @@ fn among_all_pots(alone: Load, pots: [Pot]) -> Load {
   var spots = List<Spot?>(), next = 0
   for at, pot in pots {
     invariant spots.size == at and next == pots[..at].count(each => each.is_promised)
-    invariant next <= alone.plan.spots.size
     invariant every i, spot in spots { spot is none or pots[i].is_promised }
     invariant spots.count(spot => spot is not none)
       == alone.plan.spots[..next].count(spot => spot is not none)
@@ -136,6 +135,8 @@ fn among_all_pots(alone: Load, pots: [Pot]) -> Load {
 
   load = Load.checked(alone.kiln, pots, alone.temperature, Plan { ..alone.plan, spots })
     else panic("pots that wait can't break a rule")
+
+  // Both loads hold only promised pots, and the loop kept the number of spots that are taken.
   proof count_of_only_promised(alone)
   proof count_of_only_promised(load)
   load

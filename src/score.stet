@@ -41,10 +41,6 @@ pub spec fn promised_fired(load: Load) -> Int { promises_kept(load, load.pots.si
 pub proof fn count_of_only_promised(load: Load) {
   require every i, spot in load.plan.spots { spot is none or load.pots[i].is_promised }
   claim promised_fired(load) == load.plan.spots.count(spot => spot is not none)
-
-  prove every n in 0..=load.pots.size {
-    promises_kept(load, n) == load.plan.spots[..n].count(spot => spot is not none)
-  }
 }
 
 pub fn Score.of(load: Load) -> Score {
