@@ -36,8 +36,8 @@ test "a small promised pot goes ahead of one that would fill the kiln" {
 }
 
 test "even with no time, a promised pot goes in ahead of a crowd of larger ones" {
-  pots = List.filled(50, pot(400, 545)) + [pot(30, 30, is_promised: true)]
-  expect searched(garage_kiln(), pots, steps: 0).on_shelf(0) == [50]
+  pots = List.filled(500, pot(400, 545)) + [pot(399, 544, is_promised: true)]
+  expect searched(garage_kiln(), pots, steps: 0).on_shelf(0) == [500]
 }
 
 test "the rules hold, and the kiln isn't empty if a pot could go in" (seed: u32) {
