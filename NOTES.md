@@ -7,6 +7,8 @@
   filled, then the most pots. So one large jar can win over two egg cups.
 - **Do promises have dates?** We took them all to be equal. So two small promised pots go in ahead
   of one large one.
+- **Is a promised pot's place its own?** We took rule 5 to be about how many are fired. If they don't
+  all go in, other pots may change which of them do, or which temperature is fired.
 - **May posts be stacked, or shelves be halves?** We took neither. Each shelf above the first is
   whole, and stands on three single posts of one height.
 
@@ -16,7 +18,8 @@
 2. A load never mixes firing temperatures.
 3. A load never needs more posts or shelves than I own, and the lid closes on it.
 4. Every pot is either placed once or listed as waiting.
-5. Promised pots come first: other pots never cost me a promised pot's place.
+5. Promised pots come first: other pots never cost me a promised pot's place. At least as many are
+   fired as if I'd listed only the promised pots.
 6. The new plan is never worse than the old one.
 
 ## Other rules
@@ -26,10 +29,14 @@
 - If two temperatures make equally good loads, the one that's first in the list is fired.
 - The old plan is made for the same temperature as the new one. If it's better, it becomes the new
   plan. If it breaks a rule, the report says so and leaves it out.
+- The old module also plans the promised pots by themselves. The new plan may build on that plan,
+  but the report compares only the one for the whole list.
 - A pot counts as a solid upright cylinder, so nothing is nested or stacked. "Space filled" is those
   cylinders' share of a cylinder as wide as a shelf and as tall as the kiln.
 - A pot may reach the edge of its shelf. The space to the kiln's wall is the shelf's own.
-- Positions are whole millimetres, so a hole with less than 2 mm to spare may be missed.
+- Positions are whole millimetres, so a hole with less than 2 mm to spare may be missed. The
+  gap from a post is measured with the post at such a position, up to 1.5 mm from its exact third of
+  the edge.
 - The search leaves no shelf empty, and puts the shortest posts lowest.
 - A pot's number is its row in the list, not counting the heading or blank rows. In a drawing, a
   number that would run into another is left out, and the table below it still has the pot.

@@ -107,22 +107,34 @@ exactly the plans in which:
 
 The new plan also has to pass the old module's clearance check.
 
-**Proved.**
-- In a load, every pot is either on one shelf, once, or waiting.
+**Proved.** These begin once the files have been read, and end where the load is turned into text.
+- In a load, every pot is either on one shelf, once, or waiting. The pots, places and heights that
+  the report is given for a shelf are the checked plan's.
 - With a gap above zero, circles that keep it share no point, and no pot comes within the gap of the
   lid, whichever shelf it's on.
-- The new load has more promised pots than the old plan at that temperature, or as many and at least
-  as much volume. An old plan that breaks a rule isn't compared.
+- The three posts are on the shelf, within 2 mm of its edge, and evenly spaced to the millimetre.
+  They don't overlap, and on any shelf wider than 4 mm they surround its middle.
+- The new load is no worse than the old module's plan for the same pots and temperature: by promised
+  pots, then volume, then the number of pots. That plan is left out only if it breaks a rule.
+- Without `--temperature`, every temperature in the list is planned, and none makes a better load
+  than the one that's fired.
+- At least as many promised pots are fired as if they were the only pots in the list, whichever plan
+  and temperature win. This takes the old module to give the same plan when it's asked twice.
+- A run that succeeds prints the chosen load's report, whole, and nothing else.
 - A pot that's too wide or too tall is in no valid load, and any other would fit by itself.
 
 **Only tested.**
-- The search: that its plans pass the check, and that other pots never cost a promised pot its place.
-  It's compared with trying every stack on small cases, but in general a better load may exist.
-- Reading the files, choosing the temperature, spacing the posts evenly, and printing and drawing.
+- That the page says what the load is. The tests follow the page as a potter would, and expect to
+  build the very load that passed the check. They also compare the drawings dot by dot, and both
+  plans' totals and waiting pots.
+- The search: that its plans pass the check, and how good they are. It's compared with trying every
+  stack on small cases, but in general a better load may exist, even one with more promised pots.
+- Reading the files and the options, including which labels count as one temperature.
+- That a tie between temperatures goes to the first.
 - All of the Python. The original module wasn't supplied, so legacy/kiln_loader.py is written from
   its description. To use the original, call it from src/old_module.py.
 
 ## The code
 src/load.stet has the rules. src/search.stet proposes a plan, by editing a src/draft.stet with places
-from src/packing.stet. src/firing.stet sets it beside the old module's, and src/report.stet and
-src/sketch.stet print it.
+from src/packing.stet. src/firing.stet sets it beside the old module's, first for the promised pots
+alone and then for them all. src/report.stet and src/sketch.stet print it.
