@@ -120,7 +120,7 @@ The new plan also has to pass the old module's clearance check.
   than the one that's fired.
 - At least as many promised pots are fired as if they were the only pots in the list, whichever plan
   and temperature win. This takes the old module to give the same plan when it's asked twice.
-- A run that succeeds prints the chosen load's report, whole, and nothing else.
+- When a firing is planned and the run succeeds, its report is printed whole, with nothing else.
 - A pot that's too wide or too tall is in no valid load, and any other would fit by itself.
 
 **Only tested.**
