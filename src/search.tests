@@ -94,3 +94,10 @@ test "with pots too wide to share a shelf, it finds the best load there is" (see
 test "a crowd of small pots gets every shelf, even when there's no time to try every stack" {
   expect searched(garage_kiln(), List.filled(200, pot(60, 20)), steps: 0).shelf_count() == 4
 }
+
+test "eleven promised plates get the shortest posts, which leaves room for a promised vase" {
+  posts = [25, 50, 75, 100, 150, 200, 250].map(height => PostStock { height, count: 33 })
+  kiln = Kiln { ..garage_kiln(), shelves: 12, posts }
+  pots = List.filled(11, pot(300, 15, is_promised: true)) + [pot(100, 100, is_promised: true)]
+  expect searched(kiln, pots, default_steps).waiting() == []
+}
