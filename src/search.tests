@@ -1,5 +1,6 @@
 import ./firing { Firing }
 import ./kiln { PostStock }
+import ./load { Spot }
 import ./samples { garage_kiln, pot, random_kiln, random_pots }
 
 fn searched_from(start: Load, steps: Int) -> Load {
@@ -100,4 +101,31 @@ test "eleven promised plates get the shortest posts, which leaves room for a pro
   kiln = Kiln { ..garage_kiln(), shelves: 12, posts }
   pots = List.filled(11, pot(300, 15, is_promised: true)) + [pot(100, 100, is_promised: true)]
   expect searched(kiln, pots, default_steps).waiting() == []
+}
+
+// A load that fills its kiln to the lid, from a store that has many other posts. Each shelf has one
+// promised pot. The top one is a vase, and the rest are plates, or now and then a bowl.
+fn tight_load(edit rng: random.Rng) -> Load {
+  plate_posts: Length = 25 * rng.between(1, 2)
+  var post_heights = List.filled(rng.between(1, 13), plate_posts)
+  if rng.chance(0.4) { post_heights[0] = 25 * rng.between(3, 6) }
+  rooms: List<Length> = post_heights + [rng.between(60, 250)]
+  kiln = Kiln {
+    ..garage_kiln(),
+    height: rooms.sum(room => room + 15),
+    shelves: rooms.size,
+    posts: List.filled_by(10, i => PostStock { height: 25 * (i + 1), count: 39 }),
+  }
+
+  pots = rooms.map(room => pot(rng.between(200, 300), room - rng.between(10, 20), true))
+  spots: List<Spot?> = List.filled_by(pots.size, shelf => Spot { shelf, center: middle })
+  Load.checked(kiln, pots, "cone 6", Plan { post_heights, spots }) else panic("the plan is valid")
+}
+
+test "the pots of a load that's known to fit all go in, however tall the stack" (seed: u32) {
+  var rng = random.new(seed)
+  known = tight_load(edit rng)
+  var pots = copy known.pots
+  rng.shuffle(edit pots)
+  expect searched(known.kiln, pots, default_steps).waiting() == []
 }
