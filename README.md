@@ -18,36 +18,37 @@ four shelves like this one, and then the comparison:
 ```text
 Shelf 1: 100 mm posts
                  ⣀⡠⠤⠒⠒⠚⢉⣿⣿⣿⣿⡉⠓⠒⠒⠤⢄⣀
-             ⣀⠤⠒⠉      ⠘⣿⣿⣿⣿⠃      ⠉⠒⠤⣀
-          ⢀⠴⠋⠁          ⠈⠉⠉⠁ ⣀⣀⡤⠤⠤⠤⠤⢤⣀⡈⠙⠦⡀
-        ⢠⠶⠛⠉⠉⠉⠉⠓⢦⡀       ⢀⠴⠒⠉⠁        ⠈⠉⠒⢬⡲⡄
-      ⢀⡴⠁        ⠙⣆    ⡠⠚⠁                ⠈⠻⣦⡀
-     ⢠⢿⠁          ⠘⡆ ⢠⠎                     ⠈⠻⡄
-    ⢠⠃⢸     5     ⢀⡇⣰⠃                        ⠙⡄
-   ⢠⠃ ⠈⢧          ⡼⢠⠃                          ⠸⡄
-   ⡎   ⠈⠳⣄⡀    ⢀⡤⠞ ⡞                            ⢳
-  ⢸  ⣀⡤⠤⠤⠤⢭⣙⠒⠒⠉⠉   ⡇                            ⢸⡇
-  ⡞⣠⠚⠁     ⠈⠑⣆     ⡇             2*             ⢸⢳
-  ⣿⠁         ⠈⢧    ⢧                            ⡜⢸
-  ⡇     5     ⢸    ⠸⡄                          ⢠⠃⢸
-  ⢷           ⡼     ⠹⡀                        ⢠⠇ ⡼
-  ⢸⢣⡀       ⢀⡼⠁      ⠙⢆                      ⡴⠃  ⡇
-   ⢇⠈⠓⠤⢤⣀⡤⠤⠖⠉         ⠈⠳⢄                 ⢀⡠⠊   ⡸
-   ⠘⡄⣠⣶⣶⣦⡀   ⢀⣠⠤⠴⠒⠤⢤⣀    ⠙⠲⢤⣀          ⣀⡤⠖⢉⣴⣶⣶⣄⢠⠃
-    ⠘⣿⣿⣿⣿⡇ ⢀⡴⠋      ⠈⠳⣄     ⠈⠉⠑⠒⠒⠒⠒⠒⣒⣊⡉   ⢸⣿⣿⣿⣿⠃
-     ⠘⣟⠛⠛⠁ ⡜          ⠘⡆         ⢠⠖⠉⠁ ⠉⠓⣆ ⠈⠛⠛⣻⠃
-      ⠈⠣⡀  ⡇     5     ⢹ ⢀⣠⠤⠤⢤⣀  ⡏      ⠈⡇ ⢀⠜⠁
-        ⠘⠦⡀⢧          ⢀⡏⣰⠋    ⠈⢳⡀⡇  7*  ⢀⣇⠴⠃
-          ⠈⠺⣧⡀       ⣠⠞ ⡇  7*   ⡇⠘⢦⣀  ⣀⣤⠞⠁
-             ⠉⠓⠦⣤⠤⠤⠴⠚⠁  ⢧⡀     ⣠⠇  ⣈⠭⠛⠉
-                 ⠉⠑⠒⠤⠤⢤⣀⣀⣙⣦⣤⣠⡤⠾⠥⠒⠊⠉
-No.  Pot                       Wide  Tall  From the middle
-  2  Wedding plate (promised)   250    30  67 right, 33 back
-  5  Mug                        105    88  147 left, 11 front
-  5  Mug                        105    88  110 left, 98 back
-  5  Mug                        105    88  73 left, 128 front
-  7  Espresso cup (promised)     70    60  19 right, 163 front
-  7  Espresso cup (promised)     70    60  94 right, 135 front
+             ⣀⡤⠒⠛⠉⠓⠒⠦⣄ ⠘⣿⣿⣿⣿⠃⢀⣀⡠⠤⠤⠤⣍⣒⠤⣀
+          ⢀⢴⡿⠁       ⠈⢳⡀⠈⠉⠉⣡⠖⠉      ⠈⠙⠪⣝⠦⡀
+        ⢠⠖⠁⡼           ⢳ ⢠⠞⠁           ⠈⢣⡈⠲⡄
+      ⢀⡔⠁  ⡇     5     ⢸⢀⡏               ⢣ ⠈⢢⡀
+     ⢠⠏    ⠹⡀         ⢀⡞⢸        6       ⢸   ⠹⡄
+    ⢠⠃      ⠙⢦⡀     ⢀⣠⠎ ⢸⡀               ⢸    ⠘⡄
+   ⢠⠃ ⣀⡤⠴⠒⠒⠒⠒⠦⢍⡓⠒⠒⠒⠚⠉    ⢧              ⢀⡞     ⠘⡄
+   ⡎⣠⠞⠁        ⠈⠳⣄       ⠈⢧⡀           ⣠⠞       ⢱
+  ⢸⡞⠁            ⠈⢦        ⠙⠢⣄⡀     ⣀⡤⠞⠁⣀⡤⠤⠤⠤⢤⣀  ⡇
+  ⡾               ⠈⡇      ⣀⣠⠤⠤⠬⣍⡉⠉⠉⠉⠁ ⣰⠊⠁     ⠈⠓⣄⢳
+  ⡇       6        ⣳    ⣠⠞⠁     ⠈⠳⣄  ⡼⠁         ⠈⣿
+  ⣧                ⡇   ⣸⠁         ⠘⡆ ⡇     5     ⢸
+  ⢿⣆              ⡼⠁   ⡇     5     ⢸ ⢧           ⡾
+  ⢸⠈⠣⡀          ⣠⠞⠁    ⢧           ⡞ ⠈⢧⡀       ⢀⡜⡇
+   ⢇ ⠈⠓⠤⣄⣀⣀⣀⣀⡠⠴⠚⠁      ⠈⢦⡀       ⢀⡼⠁   ⠉⠲⠤⢤⣀⡤⠤⠚⠁⡸
+   ⠘⡄⣠⣶⣶⣦⡀  ⡠⠖⠊⠉⠉⠉⠒⠦⣀    ⠙⠲⠤⣀⣀⣠⠤⠖⠋        ⢀⣴⣶⣶⣄⢠⠃
+    ⠘⣿⣿⣿⣿⡇⢠⠎        ⠈⢧    ⣀⠤⠖⠒⠲⠤⣄⡀        ⢸⣿⣿⣿⣿⠃
+     ⠘⣟⠛⠛⠁⡏          ⠈⡇ ⣰⠋⠁      ⠙⢦⡀      ⠈⠛⠛⣻⠃
+      ⠈⠣⡀ ⡇     5     ⡇⢰⠃          ⢳       ⢀⠜⠁
+        ⠘⠦⣳⡀         ⣰⠃⣏     5     ⢸     ⢀⠴⠃
+          ⠈⠳⣤⡀     ⣠⠴⠃ ⢸⡀          ⡼  ⢀⣠⠖⠁
+             ⠉⠛⠶⣒⠚⠉⠁    ⠳⣄       ⢀⡼⣁⠤⠒⠉
+                 ⠉⠑⠒⠤⠤⢤⣀⣀⣈⣙⣲⣤⡤⠤⠴⠚⠋⠉
+No.  Pot          Wide  Tall  From the middle
+  5  Mug           105    88  147 right, 11 front
+  5  Mug           105    88  82 left, 122 front
+  5  Mug           105    88  71 left, 129 back
+  5  Mug           105    88  29 right, 29 front
+  5  Mug           105    88  31 right, 144 front
+  6  Cereal bowl   145    70  127 left, 6 back
+  6  Cereal bowl   145    70  62 right, 102 back
 
                        New plan  Old plan
 Pots fired                   29        29

@@ -31,9 +31,13 @@ pub fn Draft.of(load: Load) -> Draft {
   Draft { post_heights: load.plan.post_heights, shelves }
 }
 
+pub fn Draft.can_add_shelf(self, kiln: Kiln, post_height: Length) -> Bool {
+  kiln.can_stack(@post_heights + [post_height])
+}
+
 // Adds an empty shelf under the top one, if there's furniture for it.
 pub fn Draft.add_shelf(edit self, kiln: Kiln, post_height: Length) {
-  if not kiln.can_stack(@post_heights + [post_height]) { return }
+  if not @can_add_shelf(kiln, post_height) { return }
   @shelves.insert(@post_heights.size, Shelf {})
   @post_heights.push(post_height)
   @unload_too_tall(kiln)
@@ -52,6 +56,18 @@ pub fn Draft.change_posts(edit self, kiln: Kiln, shelf: Size, post_height: Lengt
   if not kiln.can_stack(changed) { return }
   @post_heights = changed
   @unload_too_tall(kiln)
+}
+
+// Gives each shelf the shortest posts that clear its pots, which leaves the room saved at the top.
+pub fn Draft.lower_posts(edit self, kiln: Kiln) {
+  for shelf in 0..@post_heights.size {
+    tallest = @shelves[shelf].placed.map(placed => placed.height).max() else 0
+    for stock in kiln.posts {
+      if tallest + kiln.gap <= stock.height < @post_heights[shelf] {
+        @change_posts(kiln, shelf, stock.height)
+      }
+    }
+  }
 }
 
 fn Draft.unload_too_tall(edit self, kiln: Kiln) {

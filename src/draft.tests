@@ -26,6 +26,14 @@ test "shorter posts unload a pot that no longer fits under them" {
   expect draft.shelves[0].placed.map(placed => placed.pot) == [1]
 }
 
+test "lowering gives each shelf the shortest posts that are left, and unloads no pot" {
+  pots = [pot(300, 40), pot(300, 40), pot(300, 91)]
+  var draft = stacked([150, 125, 200])
+  draft.fill_in_order(garage_kiln(), pots)
+  draft.lower_posts(garage_kiln())
+  expect draft.post_heights == [50, 100, 125] and draft.score(pots).pots == 3
+}
+
 test "a full shelf takes a pot again once one is taken off" {
   pots = [pot(300, 50), pot(300, 50)]
   var draft = Draft.empty()
@@ -43,7 +51,7 @@ test "the plan has no empty shelf, and has its shortest posts lowest" {
   expect plan.post_heights == [100] and plan.spots.filter_map(spot => spot?.shelf) == [1, 0]
 }
 
-type Edit = add | remove | change | unload
+type Edit = add | remove | change | lower | unload
 
 test "the rules hold after any edits, and the plan loses no pot" (seed: u32, edits: List<Edit>) {
   var rng = random.new(seed), draft = Draft.empty()
@@ -56,6 +64,7 @@ test "the rules hold after any edits, and the plan loses no pot" (seed: u32, edi
       :add => draft.add_shelf(kiln, 40 * rng.between(1, 5))
       :remove => if has_posts { draft.remove_shelf(shelf) }
       :change => if has_posts { draft.change_posts(kiln, shelf, 40 * rng.between(1, 5)) }
+      :lower => draft.lower_posts(kiln)
       :unload => draft.unload(shelf, placed => placed.circle.center.x > 0)
     }
 

@@ -78,18 +78,39 @@ fn Contest.winner(self, take first: Draft) -> Draft {
 fn Contest.has_every_pot(self, entrant: Entrant) -> Bool { entrant.score.pots == @wanted.size }
 
 // Those with the fewest shelves come first, so that a small load doesn't get more than it needs.
+//
+// Half are snug: each shelf has the shortest posts for some pot, and pots are drawn by how much of
+// a shelf they cover. Posts drawn blindly would almost never make a tall stack of low shelves.
 fn Contest.random_stacks(self) -> List<Draft> {
   var rng = random.new(0)
+  areas = @wanted.map(i => F64(@pots[i].diameter + @kiln.gap).powi(2))
   stacks = List.filled_by(most_entrants - 1, _ => {
     var draft = Draft.empty()
+    is_snug = rng.chance(0.5)
     for _ in 0..rng.below(2 * min(@kiln.shelves, @wanted.size) + 1) {
-      draft.add_shelf(@kiln, rng.choice(@post_heights) else break)
+      posts = if is_snug {
+        drawn = rng.weighted(areas) else panic("there's a pot to load, and it covers some area")
+        @shortest_posts_left(draft, @pots[@wanted[drawn]])
+      } else {
+        rng.choice(@post_heights)
+      }
+
+      if posts is some(height) { draft.add_shelf(@kiln, height) }
     }
 
     draft
   })
 
   stacks.sorted_by(draft => draft.shelves.size)
+}
+
+// The shortest posts that clear the pot, of those that the draft could add a shelf on.
+fn Contest.shortest_posts_left(self, draft: Draft, pot: Pot) -> Length? {
+  usable = @post_heights.filter(height => {
+    pot.height + @kiln.gap <= height and draft.can_add_shelf(@kiln, height)
+  })
+
+  usable.min()
 }
 
 fn Contest.improve(self, edit entrant: Entrant, steps: Int) {
@@ -113,6 +134,7 @@ fn Contest.restack(self, edit draft: Draft, edit rng: random.Rng) {
   height = rng.choice(@post_heights) else return
   shelf = rng.below(draft.shelves.size)
   if shelf == draft.post_heights.size {
+    draft.lower_posts(@kiln)
     draft.add_shelf(@kiln, height)
   } else if rng.chance(0.2) {
     draft.remove_shelf(shelf)

@@ -129,3 +129,27 @@ test "the pots of a load that's known to fit all go in, however tall the stack" 
   rng.shuffle(edit pots)
   expect searched(known.kiln, pots, default_steps).waiting() == []
 }
+
+test "posts that are taller than their pots need don't keep out the last shelf" {
+  posts = List.filled_by(10, i => PostStock { height: 25 * (i + 1), count: 39 })
+  kiln = Kiln { ..garage_kiln(), height: 996, shelves: 14, posts }
+  sizes: List<(Length, Length)> = [
+    (281, 36),
+    (270, 30),
+    (205, 33),
+    (295, 100),
+    (289, 38),
+    (299, 33),
+    (208, 39),
+    (228, 40),
+    (280, 32),
+    (211, 59),
+    (202, 40),
+    (206, 35),
+    (236, 39),
+    (236, 32),
+  ]
+
+  pots = sizes.map(((diameter, height)) => pot(diameter, height, is_promised: true))
+  expect searched(kiln, pots, default_steps).waiting() == []
+}

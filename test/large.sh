@@ -26,7 +26,7 @@ printf '%s\n' $header bead,9,10,cone6,,1000 bead,12,10,cone6,,1000 > beads.csv
 expect_every_pot "$kiln" beads.csv 2000
 grep -q '^Shelves  *4 ' out
 
-# The old plan beats the search on these promised favors, until a jar makes it use tall posts.
+# A jar makes the old plan use tall posts, which mustn't cost these promised favors their places.
 cat > tall.json <<END
 {"height": 570, "shelf_diameter": 400, "shelf_thickness": 15, "shelves": 12, "gap": 10, "post_diameter": 35,
  "posts": [{"height": 25, "count": 33}, {"height": 50, "count": 12}, {"height": 75, "count": 12},
@@ -42,6 +42,11 @@ if [ "$(promised_waiting)" -gt "$without_jar" ]; then
   echo "a jar left $(promised_waiting) promised pots waiting, and not $without_jar"
   exit 1
 fi
+
+# Even if the jar is promised too, the favors need every shelf.
+sed 's/^jar.*/jar,200,200,cone6,yes,/' favors.csv > promised.csv
+expect_every_pot tall.json promised.csv 1501
+grep -q '^Shelves  *12 ' out
 
 cat > giant.json <<END
 {"height": 10000, "shelf_diameter": 10000, "shelf_thickness": 1, "shelves": 9223372036854775807,
