@@ -148,6 +148,11 @@ test "the headline counts the pots and the shelves" {
   expect Page.read(report(firing)).headline == "Fire at cone 6: 3 pots on 3 shelves."
 }
 
+test "the page says where the posts stand" {
+  text = report(Firing.at(garage_kiln(), List.filled(2, pot(300, 90)), "cone 6", 1000))
+  expect text.contains("0 right, 182 back; 157 left, 91 front; 157 right, 91 front")
+}
+
 test "a name or a temperature can't add a line to the page, or reverse its numbers" {
   forged = "x\u{202e}\nShelf 2: 50 mm posts"
   pots = [
