@@ -10,6 +10,7 @@ pub data PrintedShelf { title: Text, drawing: Text, rows: List<List<Text>> }
 
 pub data Page {
   headline: Text,
+  posts: List<Point>,
   shelves: List<PrintedShelf>,
   totals: List<List<Text>>,
   leftovers: List<List<Text>>,
@@ -17,7 +18,7 @@ pub data Page {
 
 // Each table loses its heading, once that's been checked.
 pub fn Page.read(text: Str) -> Page {
-  var page = Page { headline: text.lines()[0], shelves: [], totals: [], leftovers: [] }
+  var page = Page { headline: text.lines()[0], posts: [], shelves: [], totals: [], leftovers: [] }
   for section in text.split_text("\n\n") {
     lines = section.lines()
     if lines[0].starts_with("Shelf {page.shelves.size + 1}: ") {
@@ -27,6 +28,8 @@ pub fn Page.read(text: Str) -> Page {
         drawing: lines[1..drawing_lines + 1].join("\n") + "\n",
         rows: lines[drawing_lines + 2..].map(cells),
       })
+    } else if lines[0].starts_with("The posts") {
+      page.posts = lines[1].trim_suffix(".").split_text("; ").map(point)
     } else if cells(lines[0]) == ["New plan", "Old plan"] {
       page.totals = lines[1..].map(cells)
     } else if lines[0] == "Left for next time" {
@@ -68,6 +71,9 @@ pub fn Page.load(self, kiln: Kiln, pots: [Pot]) -> Load? {
       plan.spots[i] = Spot { shelf, center: point(row[4]) }
     }
   }
+
+  // The potter can keep the gap only from posts that stand where it's measured from.
+  expect @posts == if @shelves.size > 1 { kiln.post_circles().map(post => post.center) } else { [] }
 
   temperature = if @shelves.is_empty() {
     between(@headline, "No pot for ", " fits")
