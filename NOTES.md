@@ -35,8 +35,7 @@
   cylinders' share of a cylinder as wide as a shelf and as tall as the kiln.
 - A pot may reach the edge of its shelf. The space to the kiln's wall is the shelf's own.
 - Positions are whole millimetres, so a hole with less than 2 mm to spare may be missed. The
-  gap from a post is measured with the post at such a position, up to 1.5 mm from its exact third of
-  the edge.
+  posts stand at such positions too, up to 1.5 mm from exact thirds of the edge.
 - The search leaves no shelf empty, and puts the shortest posts lowest.
 - A pot's number is its row in the list, not counting the heading or blank rows. In a drawing, a
   number that would run into another is left out, and the table below it still has the pot.

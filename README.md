@@ -86,7 +86,7 @@ Lengths are whole millimetres, up to 10,000.
 | `posts` | how many single posts you own of each height |
 
 Each shelf but the top one carries three posts of one height, at its edge: back, front left and front
-right.
+right. The plan gives their places, and the gap is measured from those.
 
 **The pots** are CSV, as in [examples/pots.csv](examples/pots.csv). All six columns have to be there.
 

@@ -2,8 +2,8 @@
 import printf
 import unicode
 import ./firing { Firing }
-import ./geometry { Offset }
-import ./kiln { posts_per_shelf }
+import ./geometry { Offset, Point }
+import ./kiln { Kiln, posts_per_shelf }
 import ./load { Load }
 import ./pots { Pot }
 import ./score { Score }
@@ -18,6 +18,7 @@ pub fn report(firing: Firing) -> Text {
   load = firing.new_load
   var sections: List<Text> = ["{headline(load)}\n"]
   if load.shelves_used() > 0 { sections.push("{legend}\n") }
+  if load.shelves_used() > 1 { sections.push(post_section(load.kiln)) }
   for shelf in 0..load.shelves_used() { sections.push(shelf_section(load, shelf)) }
 
   var loads: List<Load> = [load]
@@ -39,6 +40,12 @@ fn headline(load: Load) -> Text {
   "Fire at {temperature}: {pots.with_noun("pot", "pots")} on {load.shelf_count().with_noun("shelf", "shelves")}."
 }
 
+// The gap is measured from these places, which can be 1.5 mm from exact thirds of the edge.
+fn post_section(kiln: Kiln) -> Text {
+  places = kiln.post_circles().map(post => place(post.center)).join("; ")
+  "The posts' centers, from the middle of each shelf but the top one:\n{places}.\n"
+}
+
 fn shelf_title(load: Load, shelf: Size) -> Text {
   roof = if load.has_posts(shelf) { "posts" } else { "to the lid" }
   "Shelf {shelf + 1}: {load.headroom(shelf)} mm {roof}"
@@ -52,17 +59,15 @@ fn label(pot: Pot) -> Text {
 fn shelf_section(load: Load, shelf: Size) -> Text {
   var rows: List<List<Text>> = [["No.", "Pot", "Wide", "Tall", "From the middle"]]
   for (pot, circle) in load.contents(shelf) {
-    rows.push([
-      "{pot.number}",
-      label(pot),
-      "{pot.diameter}",
-      "{pot.height}",
-      "{direction(circle.center.x, "left", "right")}, {direction(circle.center.y, "front", "back")}",
-    ])
+    rows.push(["{pot.number}", label(pot), "{pot.diameter}", "{pot.height}", place(circle.center)])
   }
 
   listing = unicode.format_table(rows, [:right, :left, :right, :right])
   "{shelf_title(load, shelf)}\n{sketch(load, shelf)}{listing}"
+}
+
+fn place(center: Point) -> Text {
+  "{direction(center.x, "left", "right")}, {direction(center.y, "front", "back")}"
 }
 
 fn direction(offset: Offset, negative: Str, positive: Str) -> Text {
