@@ -38,6 +38,11 @@ test "temperatures match if they differ only in case or the spaces around them" 
   expect temperatures(parse("{header}a,1,1,Cône 6,,\nb,1,1,\u{a0}CÔNE 6 ,,\n")) == ["cône 6"]
 }
 
+test "temperatures match however wide the spaces inside them are" {
+  space = each("  ", "\u{a0}", "\u{202f}", " \t")
+  expect temperatures(parse("{header}a,1,1,cone 6,,\nb,1,1,cone{space}6,,\n")) == ["cone 6"]
+}
+
 table Answer | cell: Str | is_promised: Bool {
   yes        | "yes"     | true
   loud_yes   | " YES "   | true
