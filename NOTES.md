@@ -24,8 +24,9 @@
 
 ## Other rules
 - The same files always give the same plan.
-- Temperatures match whatever their case or the spaces around them, and are printed in lower case.
-  Nothing is converted: `cone 6`, `cone 06`, `6` and `1222` are four temperatures.
+- Temperatures match whatever their case, the spaces around them, or the kind and number of spaces
+  between their words. They're printed in lower case. Nothing is converted: `cone 6`, `cone6`,
+  `cone 06`, `6` and `1222` are five temperatures.
 - If two temperatures make equally good loads, the one that's first in the list is fired.
 - The old plan is made for the same temperature as the new one. If it's better, it becomes the new
   plan. If it breaks a rule, the report says so and leaves it out.

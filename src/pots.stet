@@ -16,7 +16,7 @@ pub data Pot {
 pub fn Pot.bulk(self) -> Int { @diameter * @diameter * @height }
 
 // A temperature is a label and not a number, since cone 06 is over 200 °C cooler than cone 6.
-pub fn temperature_key(label: Str) -> Text { unicode.name_key(label) }
+pub fn temperature_key(label: Str) -> Text { unicode.name_key(unicode.words(label).join(" ")) }
 
 // The different temperatures, in the order that they first appear.
 pub fn temperatures(pots: [Pot]) -> List<Text> {
