@@ -85,6 +85,10 @@ test "every pot of a file is read as written, whatever lies between the rows" (l
   expect parse(text.replace(",", each(",", ";", "\t", "|"))) == expected
 }
 
+test "a line of spaces is a blank row" {
+  expect parse("{header}Mug,100,90,6,,\n  \n") == parse("{header}Mug,100,90,6,,\n")
+}
+
 test "a row that's only partly filled in is refused, and never skipped" {
   expect refusal("{header},100,90,6,,\n") == "name: can't be blank, on line 2"
   expect refusal("{header}Mug,,,,,\n")
