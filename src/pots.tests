@@ -51,10 +51,17 @@ table Answer | cell: Str | is_promised: Bool {
   unanswered | ""        | false
 }
 
-type Line =
-  | blank
-  | empty_cells
-  | pots(diameter: Length, height: Length, cone: u8, Answer, count: Count?)
+table Blank    | line: Str {
+  empty        | ""
+  spaces       | "  "
+  tab          | "\t"
+  few_cells    | ",,"
+  empty_cells  | ", ,,,,"
+  many_cells   | ",,,,,,,,"
+  quoted_cells | `"","","","","",""`
+}
+
+type Line = blank(Blank) | pots(diameter: Length, height: Length, cone: u8, Answer, count: Count?)
 
 type Lines = List<Line> where it.size <= 8
 
@@ -62,8 +69,7 @@ test "every pot of a file is read as written, whatever lies between the rows" (l
   var text = Text(header), expected = List<Pot>(), number = 0
   for line in lines {
     match line {
-      :blank => text.add("\n")
-      :empty_cells => text.add(", ,,,,\n")
+      :blank(blank) => text.add("{blank.line}\n")
       :pots(diameter, height, cone, answer, count) => {
         number += 1
         amount = count.map(n => "{n}") else ""
@@ -83,6 +89,13 @@ test "every pot of a file is read as written, whatever lies between the rows" (l
   }
 
   expect parse(text.replace(",", each(",", ";", "\t", "|"))) == expected
+}
+
+test "blank rows above the heading are skipped, and a mistake's line still counts them" {
+  above = each("", "\u{feff}") + each(" ", ",,,,,") + each("\n", "\r\n")
+  expect parse("{above}{header}Mug,100,90,6,,\n") == parse("{header}Mug,100,90,6,,\n")
+  expect refusal("{above}{header}{above.trim_prefix("\u{feff}")}Mug,0,90,6,,\n")
+    == "diameter: must be 1 to 10000, on line 4"
 }
 
 test "a line of spaces is a blank row" {
