@@ -40,7 +40,8 @@
 - The search leaves no shelf empty, and puts the shortest posts lowest.
 - A pot's number is its row in the list, not counting the heading or blank rows. In a drawing, a
   number that would run into another is left out, and the table below it still has the pot.
-- The list may be separated by commas, semicolons, tabs or bars, and other columns are ignored.
+- The list may be separated by commas, semicolons, tabs or bars. Other columns are ignored, but no
+  two headings may be the same. A row that has only spaces and separators is blank.
 - A list with no pots is refused, and so is a `--temperature` that no pot has. If there are pots but
   none fits, the report says so, and that isn't an error.
 - A post may be at most a third as wide as a shelf. Posts of one height that are listed twice add up.

@@ -50,7 +50,19 @@ pub ListError is Shown {
   }
 }
 
-pub fn parse(text: Str) -> List<Pot> {
+const spaces_and_separators = ascii_set(" \t,;|")
+
+// The reader skips only an empty line, and refuses a blank one that has the wrong number of cells.
+// Such lines are emptied and not removed, so that a mistake's line number stays right.
+fn with_blank_lines_emptied(text: Str) -> Text {
+  lines = text.trim_prefix("\u{feff}").lines()
+  lines
+    .map(line => if line.trim_chars(spaces_and_separators).is_empty() { "" } else { line })
+    .join("\n")
+}
+
+pub fn parse(file: Str) -> List<Pot> {
+  text = with_blank_lines_emptied(file)
   var reader = csv.named_reader(text, csv.guess_separator(text))
   reader.rename_columns(name => name.trim().lower_ascii())
 
