@@ -25,8 +25,9 @@ pub fn Firing.at(kiln: Kiln, pots: [Pot], temperature: Str, steps: Int) -> Firin
       and result.new_load.temperature == temperature
   }
 
+  // The old check passed this plan, and was told of the real kiln, posts and pots.
   claim if succeeds {
-    OldModule.check_clearances(plan: result.new_load.plan) returned []
+    OldModule.check_clearances(kiln, kiln.post_circles(), pots, result.new_load.plan) returned []
   }
 
   // The old load is the old module's plan for these pots, and is left out only if it breaks a rule.
