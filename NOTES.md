@@ -8,7 +8,12 @@
 - **Do promises have dates?** We took them all to be equal. So two small promised pots go in ahead
   of one large one.
 - **Is a promised pot's place its own?** We took rule 5 to be about how many are fired. If they don't
-  all go in, other pots may change which of them do, or which temperature is fired.
+  all go in, other pots may change which of them do, or which temperature is fired. In the example
+  kiln, a promised urn (320 wide, 400 tall) and cup (80, 200) don't both fit, and the urn is fired.
+  Add an unpromised jar (300, 540), and the cup and the jar are fired while the urn waits. We could
+  instead settle the promised pots first, and fire an emptier kiln.
+- **Is `cone6` the same as `cone 6`?** We took it not to be, since labels aren't interpreted. A pot
+  with the other spelling waits, and the report gives its label as the reason.
 - **May posts be stacked, or shelves be halves?** We took neither. Each shelf above the first is
   whole, and stands on three single posts of one height.
 

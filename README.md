@@ -12,8 +12,9 @@ Building needs Python 3.11 or later, and a C compiler. Keep out/shelves.foreign 
     out/shelves examples/kiln.json examples/pots.csv --temperature "cone 04"
 
 Without `--temperature`, it fires whichever makes the best load, and takes a second or two for each.
+Thousands of beads to a shelf take far longer: 5,000 can take from 20 seconds to two minutes.
 The best load has the most promised pots, and then fills the most space. The first example prints
-four shelves like this one, and then the comparison:
+where the posts stand, four shelves like this one, and then the comparison:
 
 ```text
 Shelf 1: 100 mm posts
@@ -109,18 +110,20 @@ exactly the plans in which:
 The new plan also has to pass the old module's clearance check.
 
 **Proved.** These begin once the files have been read, and end where the load is turned into text.
+They say what's true of any plan that's printed. That a run ends with a plan is only tested.
 - In a load, every pot is either on one shelf, once, or waiting. The pots, places and heights that
   the report is given for a shelf are the checked plan's.
 - With a gap above zero, circles that keep it share no point, and no pot comes within the gap of the
   lid, whichever shelf it's on.
-- The three posts are on the shelf, within 2 mm of its edge, and evenly spaced to the millimetre.
-  They don't overlap, and on any shelf wider than 4 mm they surround its middle.
+- The three posts are on the shelf, within 2 mm of its edge, and evenly spaced apart from
+  rounding. They don't overlap, and on any shelf wider than 4 mm they surround its middle.
 - The new load is no worse than the old module's plan for the same pots and temperature: by promised
   pots, then volume, then the number of pots. That plan is left out only if it breaks a rule.
-- Without `--temperature`, every temperature in the list is planned, and none makes a better load
-  than the one that's fired.
+- Without `--temperature`, every temperature in the list is planned, and the best of the loads that
+  were found is fired.
 - At least as many promised pots are fired as if they were the only pots in the list, whichever plan
-  and temperature win. This takes the old module to give the same plan when it's asked twice.
+  and temperature win. They may not be the same ones. This takes the old module to give the same
+  plan when it's asked twice.
 - When a firing is planned and the run succeeds, its report is printed whole, with nothing else.
 - A pot that's too wide or too tall is in no valid load, and any other would fit by itself.
 
@@ -129,7 +132,8 @@ The new plan also has to pass the old module's clearance check.
   build the very load that passed the check. They also compare the drawings dot by dot, and both
   plans' totals and waiting pots.
 - The search: that its plans pass the check, and how good they are. It's compared with trying every
-  stack on small cases, but in general a better load may exist, even one with more promised pots.
+  stack on small cases, and has to find tall stacks that are known to fit. In general a better load
+  may exist, even one with more promised pots, so "no room" means that the search found none.
 - Reading the files and the options, including which labels count as one temperature.
 - That a tie between temperatures goes to the first.
 - All of the Python. The original module wasn't supplied, so legacy/kiln_loader.py is written from
