@@ -1,42 +1,44 @@
 # Notes
 
 ## Open questions
-- **Where is the old Python module?** It didn't come with the spec. legacy/kiln_loader.py is written
-  from the spec's description, so "the old plan" is that file's plan.
-- **What makes one load better than another?** We took: the most promised pots, then the most space
-  filled, then the most pots. So one large jar can win over two egg cups.
-- **Do promises have dates?** We took them all to be equal. So two small promised pots go in ahead
-  of one large one.
-- **Is a promised pot's place its own?** We took rule 5 to be about how many are fired. If they don't
-  all go in, other pots may change which of them do, or which temperature is fired. In the example
-  kiln, a promised urn (320 wide, 400 tall) and cup (80, 200) don't both fit, and the urn is fired.
-  Add an unpromised jar (300, 540), and the cup and the jar are fired while the urn waits. We could
-  instead settle the promised pots first, and fire an emptier kiln.
-- **Is `cone6` the same as `cone 6`?** We took it not to be, since labels aren't interpreted. A pot
-  with the other spelling waits, and the report gives its label as the reason.
-- **May posts be stacked, or shelves be halves?** We took neither. Each shelf above the first is
-  whole, and stands on three single posts of one height.
+- **Does a date that has passed still come first?** We took it to, since the ticket orders pots by
+  date alone. So a pot that's late already can make one that's still in time late too.
+- **What if a firing would fall after 9999-12-31?** We took that `--from` to be a bad date.
 
 ## Rules that must always hold
 1. No pot is closer than the gap to another pot, a post, the shelf above it or the lid, and none
    hangs over the edge of its shelf.
 2. A load never mixes firing temperatures.
 3. A load never needs more posts or shelves than I own, and the lid closes on it.
-4. Every pot is either placed once or listed as waiting.
-5. Promised pots come first: other pots never cost me a promised pot's place. At least as many are
-   fired as if I'd listed only the promised pots.
-6. The new plan is never worse than the old one.
+4. Every pot is either placed once or listed as waiting. Across a schedule, or a page and its rest
+   list, every pot is fired once or left once.
+5. Less urgent pots never cost more urgent ones a place. For each date, and for `yes` after them all,
+   the load does as well by the promises up to there as if I'd listed only those.
+6. The new plan is never worse than the old one. That's about each load, and not a schedule's totals.
+7. Every firing of a schedule keeps these rules, and is exactly the load that I'd get without
+   `--from`, having used `--rest` after each earlier firing.
+8. `--rest` never changes a file that exists, and a failed run leaves no new file.
 
 ## Other rules
 - The same files always give the same plan.
+- The better load has more pots of the earliest date, then of the next, and so on, then more `yes`
+  pots, then more space filled, then more pots. Among pots that are equally urgent, only the number
+  fired matters, so other pots may change which of them go in.
+- Posts are single and shelves are whole.
 - Temperatures match whatever their case, the spaces around them, or the kind and number of spaces
   between their words. They're printed in lower case. Nothing is converted: `cone 6`, `cone6`,
   `cone 06`, `6` and `1222` are five temperatures.
 - If two temperatures make equally good loads, the one that's first in the list is fired.
 - The old plan is made for the same temperature as the new one. If it's better, it becomes the new
   plan. If it breaks a rule, the report says so and leaves it out.
-- The old module also plans the promised pots by themselves. The new plan may build on that plan,
-  but the report compares only the one for the whole list.
+- The old module also plans the pots up to each date, and all the promised pots, by themselves. The
+  new plan may build on those plans, but the report compares only the one for the whole list.
+- The old module's schedule is left out whole if any plan that it weighed breaks a rule, even one for
+  a temperature that it wouldn't have fired.
+- A schedule doesn't skip a day, or hold a pot back for its date. A pot fired on its date isn't late,
+  and one that's never fired counts as waiting and not as late.
+- The rest list keeps the list's quotes, line endings and byte-order mark. A count is rewritten only
+  if it's lowered. A rest list that has only its heading is refused as a list, like any with no pots.
 - A pot counts as a solid upright cylinder, so nothing is nested or stacked. "Space filled" is those
   cylinders' share of a cylinder as wide as a shelf and as tall as the kiln.
 - A pot may reach the edge of its shelf. The space to the kiln's wall is the shelf's own.
