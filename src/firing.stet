@@ -53,20 +53,20 @@ pub fn Firing.at(kiln: Kiln, pots: [Pot], temperature: Str, steps: Int) -> Firin
     matches_promised_alone(result.new_load, kiln, pots, temperature, steps)
   }
 
-  claim if succeeds and pots.all(pot => pot.is_promised) {
+  claim if succeeds and pots.all(pot => pot.is_promised()) {
     Firing.starting_from(Load.empty(kiln, pots, temperature), steps) returned result
   }
 
   // The promised pots are planned by themselves first, and the others can then only add to that.
-  promised = pots.filter(pot => pot.is_promised)
-  prove if pots.any(pot => pot.is_promised) { promised.size > 0 }
+  promised = pots.filter(pot => pot.is_promised())
+  prove if pots.any(pot => pot.is_promised()) { promised.size > 0 }
   prove if promised.size == pots.size { promised == pots }
-  prove if promised.size < pots.size { pots.any(pot => not pot.is_promised) }
+  prove if promised.size < pots.size { pots.any(pot => not pot.is_promised()) }
   var start = Load.empty(kiln, pots, temperature), effort = steps
   if 0 < promised.size < pots.size {
     alone = Firing.starting_from(Load.empty(kiln, promised, temperature), steps)
     start = among_all_pots(alone.new_load, pots)
-    if not pots.any(pot => not pot.is_promised and start.could_take(pot)) { effort = 0 }
+    if not pots.any(pot => not pot.is_promised() and start.could_take(pot)) { effort = 0 }
   }
 
   firing = Firing.starting_from(start, effort)
@@ -83,9 +83,9 @@ spec fn matches_promised_alone(
   temperature: Str,
   steps: Int,
 ) -> Bool {
-  pots.all(pot => not pot.is_promised)
+  pots.all(pot => not pot.is_promised())
     or any Firing.starting_from(start, effort) returned alone {
-      start == Load.empty(kiln, pots.filter(pot => pot.is_promised), temperature)
+      start == Load.empty(kiln, pots.filter(pot => pot.is_promised()), temperature)
         and effort == steps
         and promised_fired(load) >= promised_fired(alone.new_load)
     }
@@ -113,7 +113,7 @@ fn Firing.starting_from(start: Load, steps: Int) -> Firing {
 
 // Turns a load of just the promised pots into one of all the pots, in which the others wait.
 fn among_all_pots(alone: Load, pots: [Pot]) -> Load {
-  proved require alone.pots == pots.filter(pot => pot.is_promised)
+  proved require alone.pots == pots.filter(pot => pot.is_promised())
   claim result.kiln == alone.kiln
     and result.pots == pots
     and result.temperature == alone.temperature
@@ -121,12 +121,12 @@ fn among_all_pots(alone: Load, pots: [Pot]) -> Load {
 
   var spots = List<Spot?>(), next = 0
   for at, pot in pots {
-    invariant spots.size == at and next == pots[..at].count(each => each.is_promised)
-    invariant every i, spot in spots { spot is none or pots[i].is_promised }
+    invariant spots.size == at and next == pots[..at].count(each => each.is_promised())
+    invariant every i, spot in spots { spot is none or pots[i].is_promised() }
     invariant spots.count(spot => spot is not none)
       == alone.plan.spots[..next].count(spot => spot is not none)
 
-    if pot.is_promised {
+    if pot.is_promised() {
       spots.push(alone.plan.spots[next])
       next += 1
     } else {

@@ -31,18 +31,20 @@ test "other pots never cost a promised pot its place, whichever plan wins" (seed
 
   // Many promises and little time make the old plan win more often.
   if rng.chance(0.5) {
-    for edit pot in pots { pot.is_promised = not pot.is_promised }
+    for edit pot in pots {
+      pot.promise = if pot.is_promised() { :no } else { :yes }
+    }
   }
 
   steps = if rng.chance(0.5) { 0 } else { 3000 }
   expect promises_fired(kiln, pots, steps)
-    >= promises_fired(kiln, pots.filter(pot => pot.is_promised), steps)
+    >= promises_fired(kiln, pots.filter(pot => pot.is_promised()), steps)
 }
 
 test "a jar that spoils the old plan doesn't cost the places that it had for promised pots" {
   posts = [25, 50, 75, 100, 150, 200].map(height => PostStock { height, count: 33 })
   kiln = Kiln { ..garage_kiln(), shelves: 12, posts }
-  plates = List.filled(12, pot(300, 15, is_promised: true))
+  plates = List.filled(12, pot(300, 15, :yes))
   expect promises_fired(kiln, plates, steps: 0) == 12
   expect promises_fired(kiln, [pot(200, 190)] + plates, steps: 0) == 12
 }
@@ -53,7 +55,7 @@ test "a promise decides the temperature, and otherwise the fuller kiln does" {
   both: List<Text> = ["cone 06", "cone 6"]
   expect Firing.best(garage_kiln(), [bead, jar], both, 1000).new_load.waiting() == [0]
 
-  promised = Pot { ..bead, is_promised: true }
+  promised = Pot { ..bead, promise: :yes }
   expect Firing.best(garage_kiln(), [promised, jar], both, 1000).new_load.waiting() == [1]
 }
 

@@ -51,6 +51,16 @@ test "following the page loads every pot of the file, and keeps the rules" {
   expect load is some(followed) and followed.waiting() == [] and followed.shelf_count() == 4
 }
 
+test "a pot of any date is promised, and its label gives the date" {
+  date = each("2027-02-14", "0001-01-01", "9999-12-31")
+  Fs.files["dated"] = concat([header, "Urn,400,500,cone 6,{date},2\n"])
+  expect shelves("kiln|dated") == 0
+  page = Page.read(Stdout.out.utf8_lossy())
+  expect page.shelves[0].rows[0][1] == "Urn (due {date})" and page.shelves[0].drawing.contains("1*")
+  expect page.totals[2] == ["Promised pots waiting", "1", "1"]
+  expect page.leftovers == [["1", "Urn (due {date})", "no room", "1", "1"]]
+}
+
 test "a mistake in the input exits with 2, and names the file" {
   refuses("kiln|missing", 2, "missing: no such file or folder")
   refuses("kiln|typo", 2, "typo: height: must be a whole number, on line 2")

@@ -46,7 +46,8 @@ fn cells(line: Str) -> List<Text> {
 }
 
 pub fn name_on_page(pot: Pot) -> Text {
-  pot.name + if pot.is_promised { " (promised)" } else { "" }
+  if pot.promise is :due(date) { return "{pot.name} (due {date})" }
+  pot.name + if pot.promise is :yes { " (promised)" } else { "" }
 }
 
 // Follows the page, from the bottom shelf up. Returns none if what that builds breaks a rule.

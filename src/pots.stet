@@ -1,7 +1,22 @@
 // The pots that are ready to fire, as listed in a CSV file.
 import csv
+import time { Date }
 import unicode
 import ./geometry { Length }
+
+// A Date may be in the year 0, which neither the calendar nor the old module's Python has.
+pub type RealDate = Date where it.year >= 1, "there's no year 0"
+
+// A date is the last day to fire the pot.
+pub type Promise = due(RealDate) | yes | no
+
+fn parse_promise(cell: Str) -> Promise? {
+  match cell.lower_ascii() {
+    "yes" => :yes
+    "no" | "" => :no
+    else => :due(try RealDate.of(try Date.parse(cell)))
+  }
+}
 
 pub data Pot {
   number: Size,  // its row in the list, counting from 1, which the pots of one row share
@@ -9,8 +24,10 @@ pub data Pot {
   diameter: Length,  // at its widest, with any handle or spout
   height: Length,
   temperature: Text,  // as `temperature_key` gives it
-  is_promised: Bool,
+  promise: Promise,
 }
+
+pub fn Pot.is_promised(self) -> Bool { @promise is not :no }
 
 // The space that a pot takes, in proportion to the cylinder around it.
 pub fn Pot.bulk(self) -> Int { @diameter * @diameter * @height }
@@ -45,7 +62,8 @@ pub ListError is Shown {
   fn text(self) -> Text {
     match self {
       :missing_column(name) => "the first line has no heading for the column {name}"
-      :unclear_promise(line) => "promised: must be yes, no or empty, on line {line}"
+      :unclear_promise(line) =>
+        "promised: must be yes, no or empty, or a real date such as 2027-02-14, on line {line}"
     }
   }
 }
@@ -75,12 +93,7 @@ pub fn parse(file: Str) -> List<Pot> {
   while reader.next() {
     if reader.row.all(cell => cell.is_blank()) { continue }
     row = reader.decode<Row>(csv.RecordOptions { trim_cells: true })
-    is_promised = match row.promised.lower_ascii() {
-      "yes" => true
-      "no" | "" => false
-      else => fail ListError.unclear_promise(reader.line)
-    }
-
+    promise = parse_promise(row.promised) else fail ListError.unclear_promise(reader.line)
     number += 1
     pot = Pot {
       number,
@@ -88,7 +101,7 @@ pub fn parse(file: Str) -> List<Pot> {
       diameter: row.diameter,
       height: row.height,
       temperature: temperature_key(row.temperature),
-      is_promised,
+      promise,
     }
 
     pots.grow_by(row.count else 1, pot)

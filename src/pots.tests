@@ -1,3 +1,5 @@
+import ./samples { due }
+
 const header = "name,diameter,height,temperature,promised,count\n"
 
 fn refusal(text: Str) -> Text {
@@ -12,10 +14,10 @@ test "a row stands for as many pots as its count" {
     diameter: 100,
     height: 90,
     temperature: "cone 6",
-    is_promised: true,
+    promise: :yes,
   }
 
-  jar = Pot { ..mug, number: 2, name: "Jar, blue", is_promised: false }
+  jar = Pot { ..mug, number: 2, name: "Jar, blue", promise: :no }
   expect parse("{header}Mug,100,90,cone 6,yes,2\n\"Jar, blue\",100,90,cone 6,,\n")
     == [mug, mug, jar]
   expect parse(header) == [] and parse("{header},,,,,\n") == []
@@ -43,12 +45,14 @@ test "temperatures match however wide the spaces inside them are" {
   expect temperatures(parse("{header}a,1,1,cone 6,,\nb,1,1,cone{space}6,,\n")) == ["cone 6"]
 }
 
-table Answer | cell: Str | is_promised: Bool {
-  yes        | "yes"     | true
-  loud_yes   | " YES "   | true
-  no         | "no"      | false
-  loud_no    | "No"      | false
-  unanswered | ""        | false
+table Answer | cell: Str      | promise: Promise {
+  yes        | "yes"          | :yes
+  loud_yes   | " YES "        | :yes
+  no         | "no"           | :no
+  loud_no    | "No"           | :no
+  unanswered | ""             | :no
+  dated      | " 2027-02-14 " | due("2027-02-14")
+  leap_day   | "2028-02-29"   | due("2028-02-29")
 }
 
 table Blank    | line: Str {
@@ -80,7 +84,7 @@ test "every pot of a file is read as written, whatever lies between the rows" (l
           diameter,
           height,
           temperature: "cone {cone}",
-          is_promised: answer.is_promised,
+          promise: answer.promise,
         }
 
         expected += List.filled(count else 1, pot)
@@ -114,8 +118,24 @@ test "a mistake is refused, with its line" {
   expect refusal("{header}Mug,0,90,6,,\n") == "diameter: must be 1 to 10000, on line 2"
   expect refusal("{header}Mug,100,9.5,6,,\n") == "height: must be a whole number, on line 2"
   expect refusal("{header}Mug,100,90, ,,\n") == "temperature: can't be blank, on line 2"
-  expect refusal("{header}Mug,100,90,6,maybe,\n") == "promised: must be yes, no or empty, on line 2"
   expect refusal("{header}Mug,100,90,6,,0\n") == "count: must be 1 to 1000, on line 2"
+}
+
+test "a promise that's unclear, or isn't a real date, is refused" {
+  promised = each(
+    "maybe",
+    "2027-02-29",
+    "2027-13-01",
+    "2027-04-31",
+    "2027-2-14",
+    "20270214",
+    "14/02/2027",
+    "2027-02-14T10:00",
+    "+027-02-14",
+    "0000-01-01",
+  )
+  expect refusal("{header}Mug,100,90,6,{promised},\n")
+    == "promised: must be yes, no or empty, or a real date such as 2027-02-14, on line 2"
 }
 
 test "a missing or misspelled heading is refused" {

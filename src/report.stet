@@ -53,7 +53,11 @@ fn shelf_title(load: Load, shelf: Size) -> Text {
 
 fn label(pot: Pot) -> Text {
   name = printf.replace_control_chars(pot.name)
-  if pot.is_promised { "{name} (promised)" } else { name }
+  match pot.promise {
+    :due(date) => "{name} (due {date})"
+    :yes => "{name} (promised)"
+    :no => name
+  }
 }
 
 fn shelf_section(load: Load, shelf: Size) -> Text {
@@ -87,7 +91,7 @@ fn totals(loads: [Load]) -> Text {
     ["Pots fired"] + loads.map(load => "{Score.of(load).pots}"),
     ["Pots waiting"] + loads.map(load => "{load.waiting().size}"),
     ["Promised pots waiting"]
-      + loads.map(load => "{load.waiting().count(i => load.pots[i].is_promised)}"),
+      + loads.map(load => "{load.waiting().count(i => load.pots[i].is_promised())}"),
     ["Space filled"] + loads.map(load => "{percent_full(load)}%"),
     ["Shelves"] + loads.map(load => "{load.shelves_used()}"),
     ["Posts"] + loads.map(load => "{posts_per_shelf * load.plan.post_heights.size}"),

@@ -114,7 +114,7 @@ fn Load.expected_totals(self) -> List<Text> {
   [
     "{@pots.size - waiting}",
     "{waiting}",
-    "{@count_waiting(pot => pot.is_promised)}",
+    "{@count_waiting(pot => pot.is_promised())}",
     "{(100.0 * volume / (F64(@kiln.shelf_diameter).powi(2) * F64(@kiln.height))).round()}%",
     "{shelves}",
     "{3 * max(shelves - 1, 0)}",

@@ -1,8 +1,9 @@
 // Kilns and pots for the other tests.
 import random
+import time { Date }
 import ./geometry { Length }
 import ./kiln { Kiln, PostStock }
-import ./pots { Pot }
+import ./pots { Pot, Promise }
 
 pub const kiln_file: Str = embed "../examples/kiln.json"
 pub const pots_file: Str = embed "../examples/pots.csv"
@@ -15,8 +16,12 @@ pub fn garage_pots() -> List<Pot> {
   pots.parse(pots_file) catch _ { panic("the example is valid") }
 }
 
-pub fn pot(diameter: Length, height: Length, is_promised: Bool = false) -> Pot {
-  Pot { number: 1, name: "pot", diameter, height, temperature: "cone 6", is_promised }
+pub fn date(text: Str) -> Date { Date.parse(text) else panic("that's a date") }
+
+pub fn due(text: Str) -> Promise { :due(date(text)) }
+
+pub fn pot(diameter: Length, height: Length, promise: Promise = :no) -> Pot {
+  Pot { number: 1, name: "pot", diameter, height, temperature: "cone 6", promise }
 }
 
 // A small kiln that may be short of shelves or posts, or have no gap at all.
@@ -34,6 +39,10 @@ pub fn random_kiln(edit rng: random.Rng) -> Kiln {
   }
 }
 
+pub fn yes_or_no(edit rng: random.Rng) -> Promise {
+  if rng.chance(0.3) { :yes } else { :no }
+}
+
 // Unsorted, at two temperatures, and with a few that no kiln above can hold.
 pub fn random_pots(edit rng: random.Rng) -> List<Pot> {
   List.filled_by(rng.below(20), i => {
@@ -44,7 +53,7 @@ pub fn random_pots(edit rng: random.Rng) -> List<Pot> {
       diameter: rng.between(30, largest),
       height: rng.between(10, largest),
       temperature: if rng.chance(0.85) { "cone 6" } else { "cone 06" },
-      is_promised: rng.chance(0.3),
+      promise: yes_or_no(edit rng),
     }
   })
 }

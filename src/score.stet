@@ -8,13 +8,13 @@ pub data Score { promised: Int = 0, bulk: Int = 0, pots: Int = 0 }
 pub Score is Ordered
 
 pub fn Score.add(edit self, pot: Pot) {
-  if pot.is_promised { @promised += 1 }
+  if pot.is_promised() { @promised += 1 }
   @bulk += pot.bulk()
   @pots += 1
 }
 
 spec fn promises_kept(load: Load, pot_count: Int) -> Int {
-  range_list(0, pot_count).count(i => load.plan.spots[i] is not none and load.pots[i].is_promised)
+  range_list(0, pot_count).count(i => load.plan.spots[i] is not none and load.pots[i].is_promised())
 }
 
 spec fn bulk_fired(load: Load, pot_count: Int) -> Int {
@@ -39,7 +39,7 @@ pub spec fn is_no_worse(load: Load, rival: Load) -> Bool { merit(load) >= merit(
 pub spec fn promised_fired(load: Load) -> Int { promises_kept(load, load.pots.size) }
 
 pub proof fn count_of_only_promised(load: Load) {
-  require every i, spot in load.plan.spots { spot is none or load.pots[i].is_promised }
+  require every i, spot in load.plan.spots { spot is none or load.pots[i].is_promised() }
   claim promised_fired(load) == load.plan.spots.count(spot => spot is not none)
 }
 

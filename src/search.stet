@@ -160,7 +160,7 @@ fn Contest.refill(self, edit draft: Draft, edit rng: random.Rng) -> Int {
   var ranked = @wanted.map(i => {
     pot = @pots[i]
     size = width_weight * F64(pot.diameter).ln() + height_weight * F64(pot.height).ln()
-    (not pot.is_promised, noise * rng.float() - size, i)
+    (not pot.is_promised(), noise * rng.float() - size, i)
   })
 
   ranked.sort_by(entry => (entry.0, entry.1))

@@ -1,7 +1,7 @@
 import ./firing { Firing }
 import ./kiln { PostStock }
 import ./load { Spot }
-import ./samples { garage_kiln, pot, random_kiln, random_pots }
+import ./samples { garage_kiln, pot, random_kiln, random_pots, yes_or_no }
 
 fn searched_from(start: Load, steps: Int) -> Load {
   Load.checked(start.kiln, start.pots, start.temperature, search(start, steps))
@@ -33,11 +33,11 @@ test "the tallest pot goes on top, where it needs no posts" {
 }
 
 test "a small promised pot goes ahead of one that would fill the kiln" {
-  expect searched(garage_kiln(), [pot(400, 545), pot(30, 30, is_promised: true)]).waiting() == [0]
+  expect searched(garage_kiln(), [pot(400, 545), pot(30, 30, :yes)]).waiting() == [0]
 }
 
 test "even with no time, a promised pot goes in ahead of a crowd of larger ones" {
-  pots = List.filled(500, pot(400, 545)) + [pot(399, 544, is_promised: true)]
+  pots = List.filled(500, pot(400, 545)) + [pot(399, 544, :yes)]
   expect searched(garage_kiln(), pots, steps: 0).on_shelf(0) == [500]
 }
 
@@ -61,7 +61,7 @@ fn best_by_trying_all(pots: [Pot], sets: [Length], room: Int, shelves: Int) -> (
   var best = (0, 0)
   for i, pot in pots {
     if pot.height + 10 > room - 15 { continue }
-    own = (if pot.is_promised { 1 } else { 0 }, Int(pot.diameter) * pot.diameter * pot.height)
+    own = (if pot.is_promised() { 1 } else { 0 }, Int(pot.diameter) * pot.diameter * pot.height)
     if own > best { best = own }
     for j, posts in sets {
       if shelves == 1 or pot.height + 10 > posts { continue }
@@ -82,7 +82,8 @@ fn best_by_trying_all(pots: [Pot], sets: [Length], room: Int, shelves: Int) -> (
 test "with pots too wide to share a shelf, it finds the best load there is" (seed: u32) {
   var rng = random.new(seed)
   sets: List<Length> = List.filled_by(3, _ => 50 * rng.between(1, 5))
-  pots = List.filled_by(5, _ => pot(rng.between(200, 300), rng.between(20, 260), rng.chance(0.3)))
+  pots =
+    List.filled_by(5, _ => pot(rng.between(200, 300), rng.between(20, 260), yes_or_no(edit rng)))
   kiln = Kiln { ..garage_kiln(), posts: sets.map(height => PostStock { height, count: 3 }) }
 
   // A firing plans the promised pots first, and the search then goes on from there.
@@ -99,7 +100,7 @@ test "a crowd of small pots gets every shelf, even when there's no time to try e
 test "eleven promised plates get the shortest posts, which leaves room for a promised vase" {
   posts = [25, 50, 75, 100, 150, 200, 250].map(height => PostStock { height, count: 33 })
   kiln = Kiln { ..garage_kiln(), shelves: 12, posts }
-  pots = List.filled(11, pot(300, 15, is_promised: true)) + [pot(100, 100, is_promised: true)]
+  pots = List.filled(11, pot(300, 15, :yes)) + [pot(100, 100, :yes)]
   expect searched(kiln, pots, default_steps).waiting() == []
 }
 
@@ -117,7 +118,7 @@ fn tight_load(edit rng: random.Rng) -> Load {
     posts: List.filled_by(10, i => PostStock { height: 25 * (i + 1), count: 39 }),
   }
 
-  pots = rooms.map(room => pot(rng.between(200, 300), room - rng.between(10, 20), true))
+  pots = rooms.map(room => pot(rng.between(200, 300), room - rng.between(10, 20), :yes))
   spots: List<Spot?> = List.filled_by(pots.size, shelf => Spot { shelf, center: middle })
   Load.checked(kiln, pots, "cone 6", Plan { post_heights, spots }) else panic("the plan is valid")
 }
@@ -150,6 +151,6 @@ test "posts that are taller than their pots need don't keep out the last shelf" 
     (236, 32),
   ]
 
-  pots = sizes.map(((diameter, height)) => pot(diameter, height, is_promised: true))
+  pots = sizes.map(((diameter, height)) => pot(diameter, height, :yes))
   expect searched(kiln, pots, default_steps).waiting() == []
 }

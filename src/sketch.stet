@@ -24,7 +24,7 @@ pub fn sketch(load: Load, shelf: Size) -> Text {
 
   for (pot, circle) in load.contents(shelf) {
     canvas.outline(circle)
-    canvas.write(circle, if pot.is_promised { "{pot.number}*" } else { "{pot.number}" })
+    canvas.write(circle, if pot.is_promised() { "{pot.number}*" } else { "{pot.number}" })
   }
 
   canvas.text()

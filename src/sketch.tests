@@ -19,7 +19,7 @@ fn place_of(picture: Str, label: Str) -> (Int, Int)? {
 }
 
 test "the back of the shelf is at the top, and its right is on the right" {
-  pots = [pot(100, 50, is_promised: true), Pot { ..pot(100, 50), number: 2 }]
+  pots = [pot(100, 50, :yes), Pot { ..pot(100, 50), number: 2 }]
   picture = drawn(pots, [at(100, 100), at(-30, -140)])
   expect picture.lines().size == 24
   expect place_of(picture, "1*") == (6, 37)
@@ -101,7 +101,7 @@ test "a drawing has its shelf's pots and posts in their places, and nothing else
     if load.plan.spots[i] is some(spot) and spot.shelf == shelf {
       disc = load.disc(spot.center, pot.diameter)
       outlines.push(disc)
-      labels.push(("{pot.number}{if pot.is_promised { "*" } else { "" }}", disc.center))
+      labels.push(("{pot.number}{if pot.is_promised() { "*" } else { "" }}", disc.center))
     }
   }
 
