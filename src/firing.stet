@@ -3,7 +3,7 @@ import ./kiln { Kiln }
 import ./load { Load, Plan, Spot, keeps_rules }
 import ./old_module { OldModule }
 import ./pots { Pot }
-import ./score { Score, count_of_only_promised, is_no_worse, promised_fired }
+import ./score { count_of_only_promised, is_better, is_no_worse, promised_fired }
 import ./search { search }
 
 // `old_load` is none if the old module's plan breaks a rule.
@@ -106,8 +106,8 @@ fn Firing.starting_from(start: Load, steps: Int) -> Firing {
 
   var new_load = Load.checked(kiln, pots, temperature, search(start, steps))
     else panic("the search only makes plans that keep the rules")
-  if Score.of(start) > Score.of(new_load) { new_load = start }
-  if old_load is some(rival) and Score.of(rival) > Score.of(new_load) { new_load = rival }
+  if is_better(start, new_load) { new_load = start }
+  if old_load is some(rival) and is_better(rival, new_load) { new_load = rival }
   Firing { new_load, old_load }
 }
 
@@ -175,7 +175,7 @@ pub fn Firing.best(kiln: Kiln, pots: [Pot], temperatures: [Text], steps: Int) ->
   var best = Firing.at(kiln, pots, temperatures[0], steps)
   for temperature in temperatures[1..] {
     firing = Firing.at(kiln, pots, temperature, steps)
-    if Score.of(firing.new_load) > Score.of(best.new_load) { best = firing }
+    if is_better(firing.new_load, best.new_load) { best = firing }
   }
 
   best

@@ -2,26 +2,27 @@ import random
 import ./geometry { middle }
 import ./kiln { PostStock }
 import ./pots { temperatures }
-import ./samples { garage_kiln, garage_pots, pot, random_kiln, random_pots }
+import ./score { Score }
+import ./samples { due, garage_kiln, garage_pots, pot, random_kiln, random_pots }
 
-fn old_score(firing: Firing) -> Score? { firing.old_load.map(load => Score.of(load)) }
+fn promised_in(load: Load) -> Int { Score.of(load).promised.values().sum() }
 
 test "the example keeps a promise that tallest first breaks" {
   firing = Firing.at(garage_kiln(), garage_pots(), "cone 6", 200_000)
-  expect Score.of(firing.new_load).promised == 6
-  expect old_score(firing)?.promised == 5
+  expect promised_in(firing.new_load) == 6
+  expect firing.old_load.map(promised_in) == 5
 }
 
 test "even with no time to search, the new load is no worse than the old" (seed: u32) {
   var rng = random.new(seed)
   kiln = random_kiln(edit rng)
   firing = Firing.at(kiln, random_pots(edit rng), "cone 6", 0)
-  expect old_score(firing) is some(score) and Score.of(firing.new_load) >= score
+  expect firing.old_load is some(old_load) and not is_better(old_load, firing.new_load)
 }
 
 fn promises_fired(kiln: Kiln, pots: [Pot], steps: Int) -> Int {
   if pots.is_empty() { return 0 }
-  Score.of(Firing.best(kiln, pots, temperatures(pots), steps).new_load).promised
+  promised_in(Firing.best(kiln, pots, temperatures(pots), steps).new_load)
 }
 
 test "other pots never cost a promised pot its place, whichever plan wins" (seed: u32) {
@@ -57,6 +58,19 @@ test "a promise decides the temperature, and otherwise the fuller kiln does" {
 
   promised = Pot { ..bead, promise: :yes }
   expect Firing.best(garage_kiln(), [promised, jar], both, 1000).new_load.waiting() == [1]
+}
+
+test "the earliest date decides the temperature" {
+  bead = Pot { ..pot(20, 20, due("2027-02-01")), temperature: "cone 06" }
+  pots = List.filled(3, pot(100, 100, each(due("2027-02-02"), :yes))) + [bead]
+  load = Firing.best(garage_kiln(), pots, ["cone 6", "cone 06"], 1000).new_load
+  expect load.waiting() == [0, 1, 2]
+}
+
+test "an old plan with more promised pots loses to one with an earlier date" {
+  pots = List.filled(2, pot(40, 510, :yes)) + [pot(400, 500, due("2027-01-20"))]
+  firing = Firing.at(garage_kiln(), pots, "cone 6", 1000)
+  expect firing.old_load?.waiting() == [2] and firing.new_load.waiting() == [0, 1]
 }
 
 test "a tie between temperatures goes to the first" {

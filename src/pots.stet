@@ -29,6 +29,28 @@ pub data Pot {
 
 pub fn Pot.is_promised(self) -> Bool { @promise is not :no }
 
+// This comes after every date's rank.
+pub const yes_rank = 100_000_000
+
+// A more urgent pot has a lower rank. A date's is its digits, such as 20270214.
+pub fn Pot.rank(self) -> Int {
+  match @promise {
+    :due(date) => 10_000 * date.year + 100 * date.month + date.day
+    :yes => yes_rank
+    :no => yes_rank + 1
+  }
+}
+
+pub proof fn dates_come_first_and_in_order(pot: Pot, other: Pot) {
+  claim if pot.promise is :due(date) and other.promise is :due(other_date) {
+    (pot.rank() < other.rank()) == (date < other_date)
+  }
+
+  claim (pot.promise is :due(_)) == (0 <= pot.rank() < yes_rank)
+  claim (pot.promise is :yes) == (pot.rank() == yes_rank)
+  claim (pot.promise is :no) == (pot.rank() > yes_rank)
+}
+
 // The space that a pot takes, in proportion to the cylinder around it.
 pub fn Pot.bulk(self) -> Int { @diameter * @diameter * @height }
 

@@ -1,20 +1,31 @@
 // What makes one load better than another.
 import ./load { Load }
-import ./pots { Pot }
+import ./pots { Pot, yes_rank }
 
-// Scores compare field by field, so no amount of bulk makes up for one promised pot.
-pub data Score { promised: Int = 0, bulk: Int = 0, pots: Int = 0 }
-
-pub Score is Ordered
+// `promised` counts the promised pots of each rank.
+pub data Score { promised: Map<Int, Int> = Map(), bulk: Int = 0, pots: Int = 0 }
 
 pub fn Score.add(edit self, pot: Pot) {
-  if pot.is_promised() { @promised += 1 }
+  if pot.is_promised() { @promised.get_or_insert(pot.rank(), 0) += 1 }
   @bulk += pot.bulk()
   @pots += 1
 }
 
-spec fn promises_kept(load: Load, pot_count: Int) -> Int {
-  range_list(0, pot_count).count(i => load.plan.spots[i] is not none and load.pots[i].is_promised())
+fn Score.kept(self, rank: Int) -> Int { @promised.get(rank) else 0 }
+
+// The most urgent promise on which they differ decides, so nothing makes up for one such pot.
+pub fn Score.beats(self, rival: Score) -> Bool {
+  ranks = @promised.keys() + rival.promised.keys()
+  if ranks.filter(rank => @kept(rank) != rival.kept(rank)).min() is some(first) {
+    return @kept(first) > rival.kept(first)
+  }
+
+  (@bulk, @pots) > (rival.bulk, rival.pots)
+}
+
+spec fn promises_kept(load: Load, rank: Int, pot_count: Int) -> Int {
+  range_list(0, pot_count)
+    .count(i => load.plan.spots[i] is not none and load.pots[i].rank() == rank)
 }
 
 spec fn bulk_fired(load: Load, pot_count: Int) -> Int {
@@ -28,15 +39,39 @@ spec fn pots_fired(load: Load, pot_count: Int) -> Int {
   range_list(0, pot_count).count(i => load.plan.spots[i] is not none)
 }
 
-// Promised pots count first, then bulk, and then the number of pots.
-spec fn merit(load: Load) -> (Int, Int, Int) {
-  all = load.pots.size
-  (promises_kept(load, all), bulk_fired(load, all), pots_fired(load, all))
+pub spec fn kept(load: Load, rank: Int) -> Int { promises_kept(load, rank, load.pots.size) }
+
+// They fire as many pots of each rank up to `last`.
+pub spec fn is_level(load: Load, rival: Load, last: Int) -> Bool {
+  every rank in 0..=last { kept(load, rank) == kept(rival, rank) }
 }
 
-pub spec fn is_no_worse(load: Load, rival: Load) -> Bool { merit(load) >= merit(rival) }
+// It fires more pots of some rank up to `last`, and as many of each that's more urgent.
+spec fn is_ahead(load: Load, rival: Load, last: Int) -> Bool {
+  any rank in 0..=last {
+    kept(load, rank) > kept(rival, rank) and is_level(load, rival, rank - 1)
+  }
+}
 
-pub spec fn promised_fired(load: Load) -> Int { promises_kept(load, load.pots.size) }
+pub spec fn keeps_promises_as_well(load: Load, rival: Load, last: Int) -> Bool {
+  is_ahead(load, rival, last) or is_level(load, rival, last)
+}
+
+spec fn fullness(load: Load) -> (Int, Int) {
+  (bulk_fired(load, load.pots.size), pots_fired(load, load.pots.size))
+}
+
+// Promised pots count first, date by date, then bulk, and then the number of pots.
+pub spec fn is_no_worse(load: Load, rival: Load) -> Bool {
+  is_ahead(load, rival, yes_rank)
+    or (is_level(load, rival, yes_rank) and fullness(load) >= fullness(rival))
+}
+
+pub spec fn promised_fired(load: Load) -> Int {
+  range_list(0, load.pots.size).count(i => {
+    load.plan.spots[i] is not none and load.pots[i].is_promised()
+  })
+}
 
 pub proof fn count_of_only_promised(load: Load) {
   require every i, spot in load.plan.spots { spot is none or load.pots[i].is_promised() }
@@ -44,14 +79,14 @@ pub proof fn count_of_only_promised(load: Load) {
 }
 
 pub fn Score.of(load: Load) -> Score {
-  claim result.promised == promises_kept(load, load.pots.size)
+  claim every rank in 0..=yes_rank { result.kept(rank) == kept(load, rank) }
   claim result.bulk == bulk_fired(load, load.pots.size)
   claim result.pots == pots_fired(load, load.pots.size)
 
   var score = Score {}
   for i, pot in load.pots {
-    invariant score.promised == promises_kept(load, i) and score.bulk == bulk_fired(load, i)
-    invariant score.pots == pots_fired(load, i)
+    invariant every rank in 0..=yes_rank { score.kept(rank) == promises_kept(load, rank, i) }
+    invariant score.bulk == bulk_fired(load, i) and score.pots == pots_fired(load, i)
 
     if load.plan.spots[i] is not none { score.add(pot) }
   }
@@ -59,5 +94,9 @@ pub fn Score.of(load: Load) -> Score {
   score
 }
 
-expect Score { promised: 1, bulk: 1, pots: 1 } > Score { promised: 0, bulk: 9, pots: 9 }
-expect Score { promised: 1, bulk: 9, pots: 1 } > Score { promised: 1, bulk: 1, pots: 9 }
+pub fn is_better(load: Load, rival: Load) -> Bool {
+  claim result == not is_no_worse(rival, load)
+  claim if result { is_no_worse(load, rival) }
+
+  Score.of(load).beats(Score.of(rival))
+}

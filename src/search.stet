@@ -70,7 +70,7 @@ fn Contest.winner(self, take first: Draft) -> Draft {
     }
 
     if entrants.size == 1 { return entrants[0].draft }
-    entrants.sort_with((a, b) => a.score > b.score)
+    entrants.sort_with((a, b) => a.score.beats(b.score))
     entrants.truncate(entrants.size / 2)
   }
 }
@@ -123,7 +123,7 @@ fn Contest.improve(self, edit entrant: Entrant, steps: Int) {
 
     // A tie is accepted, since moving pots about may open a hole for the next trial.
     score = trial.score(@pots)
-    if score >= entrant.score {
+    if not entrant.score.beats(score) {
       entrant.draft = trial
       entrant.score = score
     }
@@ -153,14 +153,14 @@ fn Contest.unload_some(self, edit draft: Draft, edit rng: random.Rng) {
   draft.unload(shelf, placed => not placed.circle.clears(hole, @kiln.gap))
 }
 
-// Promised pots go first. After that, wide and tall ones tend to, but how strongly is left to
-// chance. Returns the steps that it took.
+// The most urgent pots go first. After that, wide and tall ones tend to, but how strongly is left
+// to chance. Returns the steps that it took.
 fn Contest.refill(self, edit draft: Draft, edit rng: random.Rng) -> Int {
   (width_weight, height_weight, noise) = (3.0 * rng.float() - 1.0, 2.0 * rng.float(), rng.float())
   var ranked = @wanted.map(i => {
     pot = @pots[i]
     size = width_weight * F64(pot.diameter).ln() + height_weight * F64(pot.height).ln()
-    (not pot.is_promised(), noise * rng.float() - size, i)
+    (pot.rank(), noise * rng.float() - size, i)
   })
 
   ranked.sort_by(entry => (entry.0, entry.1))

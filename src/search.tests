@@ -1,7 +1,7 @@
 import ./firing { Firing }
 import ./kiln { PostStock }
 import ./load { Spot }
-import ./samples { garage_kiln, pot, random_kiln, random_pots, yes_or_no }
+import ./samples { due, garage_kiln, pot, random_kiln, random_pots, yes_or_no }
 
 fn searched_from(start: Load, steps: Int) -> Load {
   Load.checked(start.kiln, start.pots, start.temperature, search(start, steps))
@@ -41,6 +41,11 @@ test "even with no time, a promised pot goes in ahead of a crowd of larger ones"
   expect searched(garage_kiln(), pots, steps: 0).on_shelf(0) == [500]
 }
 
+test "even with no time, the earliest date goes in ahead of a crowd of later ones" {
+  pots = List.filled(500, pot(400, 545, due("2027-02-02"))) + [pot(399, 544, due("2027-02-01"))]
+  expect searched(garage_kiln(), pots, steps: 0).on_shelf(0) == [500]
+}
+
 test "the rules hold, and the kiln isn't empty if a pot could go in" (seed: u32) {
   var rng = random.new(seed)
   kiln = random_kiln(edit rng)
@@ -53,7 +58,7 @@ test "even with no time, the search keeps all that its start had gained" (seed: 
   var rng = random.new(seed)
   kiln = random_kiln(edit rng)
   start = searched(kiln, random_pots(edit rng), steps: 3000)
-  expect Score.of(searched_from(start, steps: 0)) >= Score.of(start)
+  expect not Score.of(start).beats(Score.of(searched_from(start, steps: 0)))
 }
 
 // The best (promised pots, bulk) when a shelf holds just one pot, by trying every stack.
@@ -89,7 +94,7 @@ test "with pots too wide to share a shelf, it finds the best load there is" (see
   // A firing plans the promised pots first, and the search then goes on from there.
   for load in [searched(kiln, pots, 200_000), Firing.at(kiln, pots, "cone 6", 200_000).new_load] {
     score = Score.of(load)
-    expect (score.promised, score.bulk) == best_by_trying_all(pots, sets, 570, 4)
+    expect (score.promised.values().sum(), score.bulk) == best_by_trying_all(pots, sets, 570, 4)
   }
 }
 
