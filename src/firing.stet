@@ -2,8 +2,8 @@
 import ./kiln { Kiln }
 import ./load { Load, Plan, Spot, keeps_rules }
 import ./old_module { OldModule }
-import ./pots { Pot }
-import ./score { count_of_only_promised, is_better, is_no_worse, promised_fired }
+import ./pots { Pot, yes_rank }
+import ./score { is_better, is_level, is_no_worse, keeps_promises_as_well }
 import ./search { search }
 
 // `old_load` is none if the old module's plan breaks a rule.
@@ -47,48 +47,64 @@ pub fn Firing.at(kiln: Kiln, pots: [Pot], temperature: Str, steps: Int) -> Firin
     }
   }
 
-  // Other pots never cost a promised pot its place. The second claim says that the first one's
-  // measure is the very load that a list of just the promised pots gets.
+  // Less urgent pots never cost more urgent ones a place. The second claim says that the first
+  // one's measure is the very load that a list of just the urgent pots gets.
   claim if succeeds {
-    matches_promised_alone(result.new_load, kiln, pots, temperature, steps)
+    matches_urgent_alone(result.new_load, kiln, pots, temperature, steps)
   }
 
-  claim if succeeds and pots.all(pot => pot.is_promised()) {
-    Firing.starting_from(Load.empty(kiln, pots, temperature), steps) returned result
+  claim if succeeds {
+    Firing.in_stages(kiln, pots, temperature, steps) returned result
   }
 
-  // The promised pots are planned by themselves first, and the others can then only add to that.
-  promised = pots.filter(pot => pot.is_promised())
-  prove if pots.any(pot => pot.is_promised()) { promised.size > 0 }
-  prove if promised.size == pots.size { promised == pots }
-  prove if promised.size < pots.size { pots.any(pot => not pot.is_promised()) }
-  var start = Load.empty(kiln, pots, temperature), effort = steps
-  if 0 < promised.size < pots.size {
-    alone = Firing.starting_from(Load.empty(kiln, promised, temperature), steps)
-    start = among_all_pots(alone.new_load, pots)
-    if not pots.any(pot => not pot.is_promised() and start.could_take(pot)) { effort = 0 }
-  }
-
-  firing = Firing.starting_from(start, effort)
+  firing = Firing.in_stages(kiln, pots, temperature, steps)
   problems = OldModule.check_clearances(kiln, kiln.post_circles(), pots, firing.new_load.plan)
   if not problems.is_empty() { fail Vetoed { problems } }
   firing
 }
 
-// Any promised pots were planned by themselves at this temperature, and `load` fires as many.
-spec fn matches_promised_alone(
+// For each promise, the pots up to there were planned by themselves at this temperature, and `load`
+// does as well by them.
+spec fn matches_urgent_alone(
   load: Load,
   kiln: Kiln,
   pots: [Pot],
   temperature: Str,
   steps: Int,
 ) -> Bool {
-  pots.all(pot => not pot.is_promised())
-    or any Firing.starting_from(start, effort) returned alone {
-      start == Load.empty(kiln, pots.filter(pot => pot.is_promised()), temperature)
-        and effort == steps
-        and promised_fired(load) >= promised_fired(alone.new_load)
+  every pot in pots {
+    if pot.is_promised() {
+      any Firing.in_stages(asked_kiln, asked_pots, asked_temperature, asked_steps) returned alone {
+        asked_kiln == kiln
+          and asked_pots == pots.filter(other => other.rank() <= pot.rank())
+          and asked_temperature == temperature
+          and asked_steps == steps
+          and keeps_promises_as_well(load, alone.new_load, pot.rank())
+      }
     }
+  }
+}
+
+// All but the least urgent pots are planned first, just as if they were the whole list, and the
+// rest can then only add to that.
+fn Firing.in_stages(kiln: Kiln, pots: [Pot], temperature: Str, steps: Int) -> Firing {
+  last = pots.map(pot => pot.rank()).max() else 0
+  urgent = pots.filter(pot => pot.rank() < last)
+  start = if urgent.is_empty() {
+    Load.empty(kiln, pots, temperature)
+  } else {
+    among_all_pots(Firing.in_stages(kiln, urgent, temperature, steps).new_load, pots, last)
+  }
+
+  Firing.starting_from(start, effort(start, last, steps))
+}
+
+// The steps to spend on adding the pots of rank `last` to `start`. If a dated pot has found no room
+// already, the kiln is nearly full, and a full search for every later date would take too long.
+fn effort(start: Load, last: Int, steps: Int) -> Int {
+  wanted = start.waiting().map(i => start.pots[i]).filter(pot => start.could_take(pot))
+  if not wanted.any(pot => pot.rank() == last) { return 0 }
+  if wanted.any(pot => pot.promise is :due(_) and pot.rank() < last) { steps / 20 } else { steps }
 }
 
 // The new load is the best of `start`, what the search makes of it, and the old module's plan.
@@ -111,22 +127,20 @@ fn Firing.starting_from(start: Load, steps: Int) -> Firing {
   Firing { new_load, old_load }
 }
 
-// Turns a load of just the promised pots into one of all the pots, in which the others wait.
-fn among_all_pots(alone: Load, pots: [Pot]) -> Load {
-  proved require alone.pots == pots.filter(pot => pot.is_promised())
+// Turns a load of just the pots ranked before `last` into one of all the pots, in which the others
+// wait.
+fn among_all_pots(alone: Load, pots: [Pot], last: Int) -> Load {
+  proved require alone.pots == pots.filter(pot => pot.rank() < last)
   claim result.kiln == alone.kiln
     and result.pots == pots
     and result.temperature == alone.temperature
-  claim promised_fired(result) == promised_fired(alone)
+  claim is_level(result, alone, yes_rank)
 
   var spots = List<Spot?>(), next = 0
   for at, pot in pots {
-    invariant spots.size == at and next == pots[..at].count(each => each.is_promised())
-    invariant every i, spot in spots { spot is none or pots[i].is_promised() }
-    invariant spots.count(spot => spot is not none)
-      == alone.plan.spots[..next].count(spot => spot is not none)
+    invariant spots.size == at and next == pots[..at].count(each => each.rank() < last)
 
-    if pot.is_promised() {
+    if pot.rank() < last {
       spots.push(alone.plan.spots[next])
       next += 1
     } else {
@@ -134,13 +148,8 @@ fn among_all_pots(alone: Load, pots: [Pot]) -> Load {
     }
   }
 
-  load = Load.checked(alone.kiln, pots, alone.temperature, Plan { ..alone.plan, spots })
+  Load.checked(alone.kiln, pots, alone.temperature, Plan { ..alone.plan, spots })
     else panic("pots that wait can't break a rule")
-
-  // Both loads hold only promised pots, and the loop kept the number of spots that are taken.
-  proof count_of_only_promised(alone)
-  proof count_of_only_promised(load)
-  load
 }
 
 // Fires whichever temperature makes the best load, and the first of them if there's a tie.
@@ -165,10 +174,10 @@ pub fn Firing.best(kiln: Kiln, pots: [Pot], temperatures: [Text], steps: Int) ->
     }
   }
 
-  // Other pots can't cost a promised pot its place by changing the temperature either.
+  // Less urgent pots can't cost more urgent ones a place by changing the temperature either.
   claim if succeeds {
     every label in temperatures {
-      matches_promised_alone(result.new_load, kiln, pots, label, steps)
+      matches_urgent_alone(result.new_load, kiln, pots, label, steps)
     }
   }
 

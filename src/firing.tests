@@ -1,9 +1,9 @@
 import random
 import ./geometry { middle }
 import ./kiln { PostStock }
-import ./pots { temperatures }
+import ./pots { Promise, temperatures }
 import ./score { Score }
-import ./samples { due, garage_kiln, garage_pots, pot, random_kiln, random_pots }
+import ./samples { due, garage_kiln, garage_pots, pot, random_kiln, random_pots, with_dates }
 
 fn promised_in(load: Load) -> Int { Score.of(load).promised.values().sum() }
 
@@ -40,6 +40,37 @@ test "other pots never cost a promised pot its place, whichever plan wins" (seed
   steps = if rng.chance(0.5) { 0 } else { 3000 }
   expect promises_fired(kiln, pots, steps)
     >= promises_fired(kiln, pots.filter(pot => pot.is_promised()), steps)
+}
+
+// How many pots of each promise are fired, if only the pots with those promises are listed.
+fn fired_of(promises: [Promise], kiln: Kiln, pots: [Pot], steps: Int) -> List<Int> {
+  listed = pots.filter(pot => promises.has(pot.promise))
+  if listed.is_empty() { return List.filled(promises.size, 0) }
+  load = Firing.best(kiln, listed, temperatures(listed), steps).new_load
+  promises.map(promise => {
+    listed.count(pot => pot.promise == promise)
+      - load.waiting().count(i => listed[i].promise == promise)
+  })
+}
+
+test "less urgent pots never cost more urgent ones a place" (seed: u32) {
+  set_time_limit(120s)
+  var rng = random.new(seed)
+  kiln = random_kiln(edit rng)
+  pots = with_dates(random_pots(edit rng), edit rng)
+  steps = if rng.chance(0.5) { 0 } else { 3000 }
+  promises: List<Promise> = List.filled_by(4, i => due("2027-02-0{i + 1}")) + [:yes, :no]
+  urgent = rng.between(1, 5)
+  expect fired_of(promises, kiln, pots, steps)[..urgent]
+    >= fired_of(promises[..urgent], kiln, pots, steps)[..]
+}
+
+test "a jar that's due later doesn't cost the places that the old plan had for earlier pots" {
+  posts = [25, 50, 75, 100, 150, 200].map(height => PostStock { height, count: 33 })
+  kiln = Kiln { ..garage_kiln(), shelves: 12, posts }
+  (sooner, later) = (due("2027-02-01"), each(due("2027-02-02"), :yes))
+  pots = [pot(200, 190, later)] + List.filled(12, pot(300, 15, sooner))
+  expect fired_of([sooner, later], kiln, pots, steps: 0) == [12, 0]
 }
 
 test "a jar that spoils the old plan doesn't cost the places that it had for promised pots" {

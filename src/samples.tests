@@ -43,6 +43,18 @@ pub fn yes_or_no(edit rng: random.Rng) -> Promise {
   if rng.chance(0.3) { :yes } else { :no }
 }
 
+// Gives some of the pots one of a few dates, in no order.
+pub fn with_dates(pots: [Pot], edit rng: random.Rng) -> List<Pot> {
+  share = rng.float()
+  pots.map(pot => {
+    if rng.chance(share) {
+      Pot { ..pot, promise: due("2027-02-0{rng.between(1, 4)}") }
+    } else {
+      pot
+    }
+  })
+}
+
 // Unsorted, at two temperatures, and with a few that no kiln above can hold.
 pub fn random_pots(edit rng: random.Rng) -> List<Pot> {
   List.filled_by(rng.below(20), i => {

@@ -67,17 +67,6 @@ pub spec fn is_no_worse(load: Load, rival: Load) -> Bool {
     or (is_level(load, rival, yes_rank) and fullness(load) >= fullness(rival))
 }
 
-pub spec fn promised_fired(load: Load) -> Int {
-  range_list(0, load.pots.size).count(i => {
-    load.plan.spots[i] is not none and load.pots[i].is_promised()
-  })
-}
-
-pub proof fn count_of_only_promised(load: Load) {
-  require every i, spot in load.plan.spots { spot is none or load.pots[i].is_promised() }
-  claim promised_fired(load) == load.plan.spots.count(spot => spot is not none)
-}
-
 pub fn Score.of(load: Load) -> Score {
   claim every rank in 0..=yes_rank { result.kept(rank) == kept(load, rank) }
   claim result.bulk == bulk_fired(load, load.pots.size)
