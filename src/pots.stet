@@ -67,7 +67,7 @@ pub fn temperatures(pots: [Pot]) -> List<Text> {
 type Label = Text where not unicode.trim(it).is_empty(), "can't be blank"
 type Count = Int where 1 <= it <= 1000
 
-data Row {
+pub data Row {
   name: Label,
   diameter: Length,
   height: Length,
@@ -77,6 +77,8 @@ data Row {
 }
 
 Row is csv.Csv
+
+pub fn Row.pot_count(self) -> Int { @count else 1 }
 
 pub type ListError = missing_column(Text) | unclear_promise(line: Size)
 
@@ -90,19 +92,23 @@ pub ListError is Shown {
   }
 }
 
+pub const byte_order_mark = "\u{feff}"
 const spaces_and_separators = ascii_set(" \t,;|")
 
 // The reader skips only an empty line, and refuses a blank one that has the wrong number of cells.
 // Such lines are emptied and not removed, so that a mistake's line number stays right.
-fn with_blank_lines_emptied(text: Str) -> Text {
-  lines = text.trim_prefix("\u{feff}").lines()
+pub fn with_blank_lines_emptied(text: Str) -> Text {
+  lines = text.trim_prefix(byte_order_mark).lines()
   lines
     .map(line => if line.trim_chars(spaces_and_separators).is_empty() { "" } else { line })
     .join("\n")
 }
 
-pub fn parse(file: Str) -> List<Pot> {
-  text = with_blank_lines_emptied(file)
+// The rows of a list that aren't blank. `number` is the current one's, counting from 1.
+pub type Rows { pub readonly reader: csv.Reader, pub readonly number: Size = 0 }
+
+// `text` has had its blank lines emptied.
+pub fn Rows.of(text: Str) -> Rows {
   var reader = csv.named_reader(text, csv.guess_separator(text))
   reader.rename_columns(name => name.trim().lower_ascii())
 
@@ -111,14 +117,29 @@ pub fn parse(file: Str) -> List<Pot> {
     if not reader.names.has(name) { fail ListError.missing_column(name) }
   }
 
-  var pots = List<Pot>(), number = 0
-  while reader.next() {
-    if reader.row.all(cell => cell.is_blank()) { continue }
-    row = reader.decode<Row>(csv.RecordOptions { trim_cells: true })
-    promise = parse_promise(row.promised) else fail ListError.unclear_promise(reader.line)
-    number += 1
+  Rows { reader }
+}
+
+pub fn Rows.next(edit self) -> Bool {
+  while @reader.next() {
+    if @reader.row.all(cell => cell.is_blank()) { continue }
+    @number += 1
+    return true
+  }
+
+  false
+}
+
+pub fn Rows.decode(self) -> Row { @reader.decode<Row>(csv.RecordOptions { trim_cells: true }) }
+
+pub fn parse(file: Str) -> List<Pot> {
+  text = with_blank_lines_emptied(file)
+  var rows = Rows.of(text), pots = List<Pot>()
+  while rows.next() {
+    row = rows.decode()
+    promise = parse_promise(row.promised) else fail ListError.unclear_promise(rows.reader.line)
     pot = Pot {
-      number,
+      number: rows.number,
       name: row.name,
       diameter: row.diameter,
       height: row.height,
@@ -126,7 +147,7 @@ pub fn parse(file: Str) -> List<Pot> {
       promise,
     }
 
-    pots.grow_by(row.count else 1, pot)
+    pots.grow_by(row.pot_count(), pot)
   }
 
   pots

@@ -1,0 +1,61 @@
+import random
+import ./pots { parse }
+
+const header = "name,diameter,height,temperature,promised,count"
+
+// The rest of a list, if `counts` says how many pots of each row wait.
+fn rest(file: Str, counts: [Int]) -> Text {
+  rows = parse(file).chunks_by(pot => pot.number).map(row => row[0])
+  rest_list(file, rows.flat_map(pot => List.filled(counts[pot.number - 1], pot)))
+}
+
+test "counts are lowered, and finished and blank rows are dropped" {
+  file = "\n ,\n{header}\nMug,9,9,6,,5\n,,\nJug,9,9,6,,2\n\"\",,,,,\nUrn,9,9,6,yes,\nCup,9,9,6,,2"
+  expect rest(file, [3, 0, 1, 1]) == "{header}\nMug,9,9,6,,3\nUrn,9,9,6,yes,\nCup,9,9,6,,1\n"
+}
+
+test "if nothing waits, only the heading remains" {
+  expect rest("{header}\nMug,9,9,6,,5\n", [0]) == "{header}\n"
+}
+
+test "a spreadsheet's heading, separator, spaces, quotes and line endings are kept" {
+  heading = "\u{feff}\"Sold\r\nto\"; Count ;Name;;Promised;Temperature;Height;Diameter\r\n"
+  file = "{heading}=A1;\"3\"; Mug ;007;YES;Cone  6;90;100\r\n\"Jo\"; 02 ;Jug, blue;;No;6;9;9\r\n"
+  expect rest(file, [2, 2]) == file.replace("\"3\"", "\"2\"")
+}
+
+test "a cell keeps its line breaks, and lines that look like blank rows" {
+  row = "Mug,9,9,6,,2,\"a \"\"b\"\"\r\n , \n\nc\r\n\"\n"
+  expect rest("{header},note\n{row}{row}{row}", [2, 0, 1])
+    == "{header},note\n{row}{row.replace(",2,", ",1,")}"
+}
+
+test "lines that end in two CRs, as all but a list's last may, end in one" {
+  expect rest("{header}\r\r\nMug,9,9,6,,5\r\r\n\n", [4]) == "{header}\r\nMug,9,9,6,,4\r\n"
+}
+
+const notes: List<Text> = ["", " x ", "a,b", "a;b|c\td", "\"", "a\n,\nb", "\r\n", "=1+1", "é"]
+const blanks: List<Text> = ["", "", "\n", "  \r\n", ",,\n"]
+
+test "the rest of any list has its waiting pots, and every other cell as it was" (seed: u32) {
+  var rng = random.new(seed)
+  separator: csv.Separator = each(',', ';', '\t', '|')
+  ending: csv.LineEnding = if rng.chance(0.5) { :lf } else { :crlf }
+  var expected: List<List<Text>> = [["Note"] + header.split(',').map(name => Text(name))]
+  var file = blanks[rng.below(blanks.size)], counts = List<Int>()
+  csv.add_exact_row(edit file, expected[0], separator, ending)
+  for _ in 0..rng.between(1, 6) {
+    note = notes[rng.below(notes.size)]
+    cells: List<Text> = [note, "Pot {note}", "{rng.between(1, 99)}", "9", "Cone 6", "2027-02-14"]
+    count = rng.between(1, 3)
+    left = rng.between(0, count)
+    file.add(blanks[rng.below(blanks.size)])
+    csv.add_exact_row(edit file, cells + ["{count}"], separator, ending)
+    counts.push(left)
+    if left > 0 { expected.push(cells + ["{left}"]) }
+  }
+
+  written = rest(file, counts)
+  expect csv.rows(written, separator) == expected
+  expect parse(written).size == counts.sum()
+}
