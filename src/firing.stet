@@ -102,7 +102,7 @@ fn Firing.in_stages(kiln: Kiln, pots: [Pot], temperature: Str, steps: Int) -> Fi
 // The steps to spend on adding the pots of rank `last` to `start`. If a dated pot has found no room
 // already, the kiln is nearly full, and a full search for every later date would take too long.
 fn effort(start: Load, last: Int, steps: Int) -> Int {
-  wanted = start.waiting().map(i => start.pots[i]).filter(pot => start.could_take(pot))
+  wanted = start.left().filter(pot => start.could_take(pot))
   if not wanted.any(pot => pot.rank() == last) { return 0 }
   if wanted.any(pot => pot.promise is :due(_) and pot.rank() < last) { steps / 20 } else { steps }
 }

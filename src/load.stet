@@ -214,6 +214,9 @@ pub fn Load.waiting(self) -> List<Size> {
   found
 }
 
+// The pots that are left for next time, in the list's order.
+pub fn Load.left(self) -> List<Pot> { @waiting().map(i => @pots[i]) }
+
 pub proof fn no_pot_is_lost(load: Load, i: Size) {
   require i < load.pots.size
   claim if load.plan.spots[i] is some(spot) {

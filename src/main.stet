@@ -1,4 +1,4 @@
-// shelves KILN POTS [--temperature LABEL]
+// shelves KILN POTS [--temperature LABEL] [--rest FILE]
 //
 // Plans the next firing, and compares it with the old module's plan.
 import cli
@@ -9,6 +9,7 @@ import ./firing { Firing, Vetoed }
 import ./kiln { Kiln }
 import ./pots { Pot }
 import ./report { report }
+import ./rest { rest_list }
 import ./search
 
 // Chooses shelf heights and pot positions for a round kiln.
@@ -16,10 +17,11 @@ data Options {
   kiln: cli.File,      // the kiln, its shelves and its posts, as JSON
   pots: cli.File,      // the pots that are ready, as CSV
   temperature: Text?,  // fire at this one, and not whichever makes the best load
+  rest: cli.File?,     // write the waiting pots to this new file, as next time's list
 }
 
 Options is cli.Cli {
-  kiln as "KILN", pots as "POTS", temperature as "-t --temperature LABEL"
+  kiln as "KILN", pots as "POTS", temperature as "-t --temperature LABEL", rest as "--rest FILE"
 }
 
 table Stage | exit_code: u8 {
@@ -60,6 +62,42 @@ fn plan(kiln: Kiln, ready: [Pot], temperatures: [Text]) -> Firing {
   }
 }
 
+fn output_lost(error: io.Error) -> Failure {
+  Failure { stage: :writing, message: "the output is incomplete: {error}" }
+}
+
+fn rest_exists(file: Path) -> Failure {
+  Failure { stage: :reading, message: "{file.display()}: it exists already, and is left alone" }
+}
+
+fn print(page: Str) {
+  io.with_stdout(add => add(page)) catch e { fail output_lost(e) }
+}
+
+// The list is saved first, since a file can be taken back and a page can't.
+fn save_and_print(file: Path, list: Str, page: Str) {
+  io.save_new(file, list) catch e {
+    if e.reason is :exists { fail rest_exists(file) }
+    failure = Failure { stage: :writing, message: "{e.unquoted()}" }
+
+    // A save can fail at its last sync, when the file is there already.
+    is_there = (io.read_text(file) == list) catch _ { false }
+    fail if is_there { withdraw(file, failure) } else { failure }
+  }
+
+  // Unlike `print`, this doesn't end the program at a closed pipe, which would leave the file.
+  io.write_stdout(page) catch e { fail withdraw(file, output_lost(e)) }
+}
+
+// Removes the rest list of a run that has failed.
+fn withdraw(file: Path, failure: Failure) -> Failure {
+  io.remove(file) catch e {
+    return Failure { ..failure, message: "{failure.message}, and couldn't remove {e.unquoted()}" }
+  }
+
+  failure
+}
+
 fn run(options: Options) {
   // The firing is planned for the two files. Unless the potter chose one temperature, it's the best
   // of all that the pots have.
@@ -79,14 +117,21 @@ fn run(options: Options) {
   }
 
   kiln = read_file(options.kiln, text => Kiln.parse(text))
-  ready = read_file(options.pots, text => pots.parse(text))
+  (list, ready) = read_file(options.pots, text => (Text(text), pots.parse(text)))
   if ready.is_empty() {
     fail Failure { stage: :reading, message: "{options.pots}: it lists no pots" }
   }
 
+  // This spares the potter the wait. It's the save that makes sure, and reports any other trouble.
+  if options.rest is some(file) and (io.exists(file.path()) catch _ { false }) {
+    fail rest_exists(file.path())
+  }
+
   firing = plan(kiln, ready, temperatures_to_try(ready, options.temperature))
-  io.with_stdout(add => add(report(firing))) catch e {
-    fail Failure { stage: :writing, message: "the output is incomplete: {e}" }
+  if options.rest is some(file) {
+    save_and_print(file.path(), rest_list(list, firing.new_load.left()), report(firing))
+  } else {
+    print(report(firing))
   }
 }
 

@@ -73,6 +73,79 @@ test "a plan that the old check refuses isn't printed" {
   refuses("kiln|pots", 1, "the old module's check refused the plan: Mug is too close to a post")
 }
 
+const orders = """
+  name,diameter,height,temperature,promised,count,for
+  Egg cup,40,40,Cone 6,yes,2,"Shop, window"
+
+  Urn,400,500,cone 6,2027-01-20,2,Order 12
+
+  """
+
+test "--rest prints the usual page, and writes the waiting pots" {
+  Fs.files["orders"] = copy orders.bytes
+  expect shelves("kiln|orders") == 0
+  page = replace(edit Stdout.out, [])
+  expect shelves("kiln|orders|--rest|rest") == 0 and Stdout.out == page
+  expect page.starts_with("Fire at cone 6: 1 pot on 1 shelf.\n") and page.ends_with("""
+                           New plan  Old plan
+    Pots fired                    1         1
+    Pots waiting                  3         3
+    Promised pots waiting         3         3
+    Space filled                88%       88%
+    Shelves                       1         1
+    Posts                         0         0
+
+    Left for next time
+    No.  Pot                   Why      New plan  Old plan
+      1  Egg cup (promised)    no room         2         2
+      2  Urn (due 2027-01-20)  no room         1         1
+
+    """)
+  expect io.read_text("rest") == """
+    name,diameter,height,temperature,promised,count,for
+    Egg cup,40,40,Cone 6,yes,2,"Shop, window"
+    Urn,400,500,cone 6,2027-01-20,1,Order 12
+
+    """
+}
+
+test "--rest leaves a file that exists alone, even the list itself" {
+  before = copy Fs.files
+  name = each("empty", "pots")
+  refuses("kiln|pots|--rest|{name}", 2, "{name}: it exists already, and is left alone")
+  expect Fs.files == before
+}
+
+test "--rest leaves alone a file that appears while the load is planned" {
+  expect save_and_print("empty", "list", "page") fails Failure { stage: :reading, .. }
+  expect io.read_text("empty") == header and Stdout.out == ""
+}
+
+test "a rest list that can't be written exits with 3, and prints no page" {
+  refuses("kiln|pots|--rest|missing/rest", 3, "missing/rest: no such file or folder")
+}
+
+test "a run that fails leaves no rest list" {
+  before = copy Fs.files
+  expect shelves("kiln|typo|--rest|rest") == 2
+  OldModule.check_clearances.answer_next(["Mug is too close to a post"])
+  expect shelves("kiln|pots|--rest|rest") == 1
+  Fs.free_bytes = 10
+  expect shelves("kiln|pots|--rest|rest") == 3
+  expect Fs.files == before and Stdout.out == ""
+}
+
+test "wherever the disk fails, the run either succeeds or leaves nothing" {
+  before = copy Fs.files
+  Fs.failing_changes = [each(0..10)]
+  exit_code = shelves("kiln|pots|--rest|rest")
+  if exit_code == 0 {
+    expect io.read_text("rest") == "{header}Mug,100,90,cone 6,,2\n"
+  } else {
+    expect exit_code == 3 and Fs.files == before and Stdout.out == ""
+  }
+}
+
 type BrokenModule {}
 
 BrokenModule is OldModule {

@@ -38,5 +38,28 @@ if [ -e /dev/full ]; then
   expect_text err 'the output is incomplete'
 fi
 
+expect_no_file() {
+  if [ -e "$1" ]; then echo "a failed run left $1"; exit 1; fi
+}
+
+expect_exit 0 "$PROGRAM" "$examples/kiln.json" "$examples/pots.csv" --rest rest.csv
+diff first out
+expect_text rest.csv 'Planter,180,160,cone 04,,2'
+cp rest.csv rest.before
+expect_exit 2 "$PROGRAM" "$examples/kiln.json" rest.csv --rest rest.csv
+cmp rest.before rest.csv
+expect_exit 3 "$PROGRAM" "$examples/kiln.json" rest.csv --rest missing/rest.csv
+expect_exit 3 "$PROGRAM" "$examples/kiln.json" rest.csv --rest rest.csv/rest.csv
+
+# If the page is lost, to a full disk or a closed pipe, the rest list is taken back.
+if [ -e /dev/full ]; then
+  expect_exit 3 sh -c '"$@" > /dev/full' sh "$PROGRAM" "$examples/kiln.json" rest.csv --rest lost.csv
+  expect_no_file lost.csv
+fi
+mkfifo pipe
+exec 3<> pipe 4> pipe 3<&-
+expect_exit 3 sh -c '"$@" >&4' sh "$PROGRAM" "$examples/kiln.json" rest.csv --rest lost.csv
+expect_no_file lost.csv
+
 expect_exit 0 "$PROGRAM" --help
 expect_text out usage
