@@ -217,6 +217,16 @@ pub fn Load.waiting(self) -> List<Size> {
 // The pots that are left for next time, in the list's order.
 pub fn Load.left(self) -> List<Pot> { @waiting().map(i => @pots[i]) }
 
+// The pots that are in the kiln, in the list's order.
+pub fn Load.fired(self) -> List<Pot> {
+  var found = List<Pot>()
+  for at, place in @plan.spots {
+    if place is not none { found.push(@pots[at]) }
+  }
+
+  found
+}
+
 pub proof fn no_pot_is_lost(load: Load, i: Size) {
   require i < load.pots.size
   claim if load.plan.spots[i] is some(spot) {
