@@ -29,6 +29,16 @@ pub data Pot {
 
 pub fn Pot.is_promised(self) -> Bool { @promise is not :no }
 
+// Returns none unless firing the pot on this day would be after its date.
+pub fn Pot.days_late(self, day: Date) -> Int? {
+  claim (result is not none) == (@promise is :due(date) and date < day)
+  claim if result is some(days) { @promise is :due(date) and date.plus_days(days) == day }
+
+  :due(date) = @promise else return none
+  days = time.days_between(date, day)
+  if days > 0 { days } else { none }
+}
+
 // This comes after every date's rank.
 pub const yes_rank = 100_000_000
 

@@ -1,5 +1,6 @@
 // The printed plan: each shelf from the bottom up, and then what both plans leave for next time.
 import printf
+import time { Date }
 import unicode
 import ./firing { Firing }
 import ./geometry { Offset, Point }
@@ -14,6 +15,8 @@ const legend = """
   Solid circles are posts, * marks a promised pot, and lengths are in mm.
   """
 
+pub const old_plan_left_out = "The old module's plan breaks a rule, so it isn't compared.\n"
+
 pub fn report(firing: Firing) -> Text {
   load = firing.new_load
   var sections: List<Text> = ["{headline(load)}\n"]
@@ -25,11 +28,11 @@ pub fn report(firing: Firing) -> Text {
   if firing.old_load is some(old_load) {
     loads.push(old_load)
   } else {
-    sections.push("The old module's plan breaks a rule, so it isn't compared.\n")
+    sections.push(old_plan_left_out)
   }
 
   sections.push(totals(loads))
-  sections.push(leftovers(loads))
+  sections.push(leftovers(load.kiln, load.temperature, loads.map(each => each.left())))
   sections.join("\n")
 }
 
@@ -51,9 +54,12 @@ fn shelf_title(load: Load, shelf: Size) -> Text {
   "Shelf {shelf + 1}: {load.headroom(shelf)} mm {roof}"
 }
 
-fn label(pot: Pot) -> Text {
+// Given the day of its firing, it says whether the pot is late.
+pub fn label(pot: Pot, fired_on: Date? = none) -> Text {
   name = printf.replace_control_chars(pot.name)
   match pot.promise {
+    :due(date) if fired_on is some(day) and pot.days_late(day) is some(days) =>
+      "{name} (due {date}, {days} {if days == 1 { "day" } else { "days" }} late)"
     :due(date) => "{name} (due {date})"
     :yes => "{name} (promised)"
     :no => name
@@ -79,7 +85,7 @@ fn direction(offset: Offset, negative: Str, positive: Str) -> Text {
 }
 
 // The share of the column above the bottom shelf that the pots' cylinders take.
-fn percent_full(load: Load) -> Int {
+pub fn percent_full(load: Load) -> Int {
   space: Int = load.kiln.shelf_diameter * load.kiln.shelf_diameter * load.kiln.height
   (100 * Score.of(load).bulk + space / 2) / space
 }
@@ -87,7 +93,7 @@ fn percent_full(load: Load) -> Int {
 // `loads` is the new load, and then the old one if there is one.
 fn totals(loads: [Load]) -> Text {
   rows: List<List<Text>> = [
-    [""] + plan_names(loads),
+    [""] + plan_names(loads.size),
     ["Pots fired"] + loads.map(load => "{Score.of(load).pots}"),
     ["Pots waiting"] + loads.map(load => "{load.waiting().size}"),
     ["Promised pots waiting"]
@@ -100,37 +106,37 @@ fn totals(loads: [Load]) -> Text {
   unicode.format_table(rows, [:left, :right, :right])
 }
 
-fn plan_names(loads: [Load]) -> List<Text> {
-  if loads.size == 1 { ["New plan"] } else { ["New plan", "Old plan"] }
+pub fn plan_names(count: Size) -> List<Text> {
+  if count == 1 { ["New plan"] } else { ["New plan", "Old plan"] }
 }
 
+// `lefts` is what each plan leaves, and `temperature` the only one that's fired, if there is one.
 // Pots from one row of the list are alike, so they're counted together.
-fn leftovers(loads: [Load]) -> Text {
+pub fn leftovers(kiln: Kiln, temperature: Text?, lefts: [List<Pot>]) -> Text {
   var counts = Map<Pot, List<Int>>()
-  for column, load in loads {
-    for i in load.waiting() {
-      counts.get_or_insert(load.pots[i], List.filled(loads.size, 0))[column] += 1
+  for column, left in lefts {
+    for pot in left {
+      counts.get_or_insert(pot, List.filled(lefts.size, 0))[column] += 1
     }
   }
 
   if counts.is_empty() { return "Nothing is left for next time.\n" }
 
-  var rows: List<List<Text>> = [["No.", "Pot", "Why"] + plan_names(loads)]
+  var rows: List<List<Text>> = [["No.", "Pot", "Why"] + plan_names(lefts.size)]
   for entry in counts.entry_list().sorted_by(entry => entry.key.number) {
     pot = entry.key
-    rows.push(
-      ["{pot.number}", label(pot), why_waiting(loads[0], pot)] + entry.value.map(count => "{count}")
-    )
+    why = why_waiting(kiln, temperature, pot)
+    rows.push(["{pot.number}", label(pot), why] + entry.value.map(count => "{count}"))
   }
 
   "Left for next time\n" + unicode.format_table(rows, [:right, :left, :left, :right, :right])
 }
 
-fn why_waiting(load: Load, pot: Pot) -> Text {
-  match load.kiln.misfit(pot) {
+fn why_waiting(kiln: Kiln, temperature: Text?, pot: Pot) -> Text {
+  match kiln.misfit(pot) {
     some(:too_wide) => "wider than a shelf"
     some(:too_tall) => "too tall for the kiln"
-    none if pot.temperature != load.temperature => "fires at {pot.temperature}"
+    none if temperature is some(fired) and pot.temperature != fired => "fires at {pot.temperature}"
     none => "no room"
   }
 }

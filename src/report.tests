@@ -136,7 +136,7 @@ test "the comparison gives each plan's own totals and waiting pots" (seed: u32) 
   for pot in rows {
     counts = [new_load, old_load].map(load => "{load.count_waiting(other => other == pot)}")
     if counts != ["0", "0"] {
-      leftovers.push(["{pot.number}", name_on_page(pot), why_waiting(new_load, pot)] + counts)
+      leftovers.push(["{pot.number}", name_on_page(pot), why_waiting(kiln, "cone 6", pot)] + counts)
     }
   }
 
