@@ -1,27 +1,45 @@
 // shelves KILN POTS [--temperature LABEL] [--rest FILE]
+// shelves KILN POTS [--temperature LABEL] --from DATE [--every DAYS] [--firings N]
 //
-// Plans the next firing, and compares it with the old module's plan.
+// Plans the next firing, or every firing, and compares that with the old module's plan.
 import cli
 import glue
 import io
 import system
 import ./firing { Firing, Vetoed }
 import ./kiln { Kiln }
-import ./pots { Pot }
+import ./pots { Pot, RealDate }
 import ./report { report }
 import ./rest { rest_list }
+import ./schedule { Schedule, Terms }
 import ./search
+import ./timetable { firing_days, timetable }
+
+type DaysApart = u16 where 1 <= it <= 365
+type FiringCount = Int where 1 <= it <= 100
 
 // Chooses shelf heights and pot positions for a round kiln.
 data Options {
-  kiln: cli.File,      // the kiln, its shelves and its posts, as JSON
-  pots: cli.File,      // the pots that are ready, as CSV
-  temperature: Text?,  // fire at this one, and not whichever makes the best load
-  rest: cli.File?,     // write the waiting pots to this new file, as next time's list
+  kiln: cli.File,              // the kiln, its shelves and its posts, as JSON
+  pots: cli.File,              // the pots that are ready, as CSV
+  temperature: Text?,          // fire at this one, and not whichever makes the best load
+  rest: cli.File?,             // write the waiting pots to this new file, as next time's list
+  first_day: RealDate?,        // print a schedule of firings from this day, such as 2027-02-14
+  days_apart: DaysApart?,      // the days between firings, 7 if not given
+  most_firings: FiringCount?,  // the most firings, 20 if not given
 }
+  where days_apart is none or first_day is not none, "--every needs --from",
+    most_firings is none or first_day is not none, "--firings needs --from",
+    rest is none or first_day is none, "--rest can't be used with --from"
 
 Options is cli.Cli {
-  kiln as "KILN", pots as "POTS", temperature as "-t --temperature LABEL", rest as "--rest FILE"
+  kiln as "KILN",
+  pots as "POTS",
+  temperature as "-t --temperature LABEL",
+  rest as "--rest FILE",
+  first_day as "--from DATE",
+  days_apart as "--every DAYS",
+  most_firings as "--firings N"
 }
 
 table Stage | exit_code: u8 {
@@ -51,8 +69,8 @@ fn temperatures_to_try(ready: [Pot], asked: Text?) -> List<Text> {
   [key]
 }
 
-fn plan(kiln: Kiln, ready: [Pot], temperatures: [Text]) -> Firing {
-  Firing.best(kiln, ready, temperatures, search.default_steps) catch e {
+fn planned<T: Owned>(plan: fn() -> T fails glue.LibraryError | Vetoed) -> T {
+  plan() catch e {
     message = match e {
       glue.LibraryError(error) => "the old module failed: {error.message}"
       Vetoed(veto) => "the old module's check refused the plan: {veto.problems.join("; ")}"
@@ -60,6 +78,19 @@ fn plan(kiln: Kiln, ready: [Pot], temperatures: [Text]) -> Firing {
 
     fail Failure { stage: :planning, message }
   }
+}
+
+fn schedule_text(terms: Terms, ready: [Pot], first_day: RealDate, days_apart: DaysApart) -> Text {
+  var plans: List<Schedule> = [planned(() => Schedule.new_plan(terms, ready, search.default_steps))]
+  if planned(() => Schedule.old_plan(terms, ready)) is some(old_plan) { plans.push(old_plan) }
+
+  longest = plans.map(plan => plan.loads.size).max() else panic("there's a new plan")
+  days = firing_days(first_day, days_apart, longest) else fail Failure {
+    stage: :reading,
+    message: "--from: the firings would go past the year 9999",
+  }
+
+  timetable(terms, plans, days)
 }
 
 fn output_lost(error: io.Error) -> Failure {
@@ -102,17 +133,19 @@ fn run(options: Options) {
   // The firing is planned for the two files. Unless the potter chose one temperature, it's the best
   // of all that the pots have.
   claim before Firing.best(kiln, ready, temperatures, _) {
-    Kiln.parse returned kiln
-      and pots.parse returned ready
-      and if options.temperature is some(asked) {
-        temperatures == [pots.temperature_key(asked)]
-      } else {
-        every pot in ready { temperatures.has(pot.temperature) }
-      }
+    if options.first_day is none {
+      Kiln.parse returned kiln
+        and pots.parse returned ready
+        and if options.temperature is some(asked) {
+          temperatures == [pots.temperature_key(asked)]
+        } else {
+          every pot in ready { temperatures.has(pot.temperature) }
+        }
+    }
   }
 
   // What's printed is the report of the firing that was chosen, whole, and nothing else.
-  claim if succeeds {
+  claim if succeeds and options.first_day is none {
     last Firing.best returned chosen and io.printed() == report(chosen)
   }
 
@@ -122,12 +155,19 @@ fn run(options: Options) {
     fail Failure { stage: :reading, message: "{options.pots}: it lists no pots" }
   }
 
+  temperatures = temperatures_to_try(ready, options.temperature)
+  if options.first_day is some(first_day) {
+    temperature = options.temperature.map(asked => pots.temperature_key(asked))
+    terms = Terms { kiln, temperature, most_firings: options.most_firings else 20 }
+    return print(schedule_text(terms, ready, first_day, options.days_apart else 7))
+  }
+
   // This spares the potter the wait. It's the save that makes sure, and reports any other trouble.
   if options.rest is some(file) and (io.exists(file.path()) catch _ { false }) {
     fail rest_exists(file.path())
   }
 
-  firing = plan(kiln, ready, temperatures_to_try(ready, options.temperature))
+  firing = planned(() => Firing.best(kiln, ready, temperatures, search.default_steps))
   if options.rest is some(file) {
     save_and_print(file.path(), rest_list(list, firing.new_load.left()), report(firing))
   } else {
