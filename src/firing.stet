@@ -3,7 +3,7 @@ import ./kiln { Kiln }
 import ./load { Load, Plan, Spot, keeps_rules }
 import ./old_module { OldModule }
 import ./pots { Pot, yes_rank }
-import ./score { is_better, is_level, is_no_worse, keeps_promises_as_well }
+import ./score { fired_of_rank, is_better, is_level, is_no_worse, keeps_promises_as_well }
 import ./search { search }
 
 // `old_load` is none if the old module's plan breaks a rule.
@@ -30,22 +30,7 @@ pub fn Firing.at(kiln: Kiln, pots: [Pot], temperature: Str, steps: Int) -> Firin
     OldModule.check_clearances(kiln, kiln.post_circles(), pots, result.new_load.plan) returned []
   }
 
-  // The old load is the old module's plan for these pots, and is left out only if it breaks a rule.
-  claim if succeeds {
-    any OldModule.tallest_first(
-      asked_kiln, asked_posts, asked_pots, asked_temperature,
-    ) returned plan {
-      asked_kiln == kiln
-        and asked_posts == kiln.post_circles()
-        and asked_pots == pots
-        and asked_temperature == temperature
-        and if result.old_load is some(old_load) {
-          old_load.plan == plan
-        } else {
-          not keeps_rules(kiln, pots, temperature, plan)
-        }
-    }
-  }
+  claim if succeeds { has_old_plan(result, kiln, pots, temperature) }
 
   // Less urgent pots never cost more urgent ones a place. The second claim says that the first
   // one's measure is the very load that a list of just the urgent pots gets.
@@ -63,6 +48,23 @@ pub fn Firing.at(kiln: Kiln, pots: [Pot], temperature: Str, steps: Int) -> Firin
   firing
 }
 
+// The old load is the old module's plan for these pots, and is left out only if it breaks a rule.
+spec fn has_old_plan(firing: Firing, kiln: Kiln, pots: [Pot], temperature: Str) -> Bool {
+  any OldModule.tallest_first(
+    asked_kiln, asked_posts, asked_pots, asked_temperature,
+  ) returned plan {
+    asked_kiln == kiln
+      and asked_posts == kiln.post_circles()
+      and asked_pots == pots
+      and asked_temperature == temperature
+      and if firing.old_load is some(old_load) {
+        old_load.plan == plan
+      } else {
+        not keeps_rules(kiln, pots, temperature, plan)
+      }
+  }
+}
+
 // For each promise, the pots up to there were planned by themselves at this temperature, and `load`
 // does as well by them.
 spec fn matches_urgent_alone(
@@ -74,29 +76,83 @@ spec fn matches_urgent_alone(
 ) -> Bool {
   every pot in pots {
     if pot.is_promised() {
-      any Firing.in_stages(asked_kiln, asked_pots, asked_temperature, asked_steps) returned alone {
-        asked_kiln == kiln
-          and asked_pots == pots.filter(other => other.rank() <= pot.rank())
-          and asked_temperature == temperature
-          and asked_steps == steps
-          and keeps_promises_as_well(load, alone.new_load, pot.rank())
-      }
+      matches_alone(load, kiln, up_to(pots, pot.rank()), temperature, steps, pot.rank())
     }
+  }
+}
+
+spec fn up_to(pots: [Pot], last: Int) -> [Pot] { pots.filter(pot => pot.rank() <= last) }
+
+spec fn matches_alone(
+  load: Load,
+  kiln: Kiln,
+  urgent: [Pot],
+  temperature: Str,
+  steps: Int,
+  last: Int,
+) -> Bool {
+  any Firing.in_stages(asked_kiln, asked_pots, asked_temperature, asked_steps) returned alone {
+    asked_kiln == kiln
+      and asked_pots == urgent
+      and asked_temperature == temperature
+      and asked_steps == steps
+      and keeps_promises_as_well(load, alone.new_load, last)
   }
 }
 
 // All but the least urgent pots are planned first, just as if they were the whole list, and the
 // rest can then only add to that.
 fn Firing.in_stages(kiln: Kiln, pots: [Pot], temperature: Str, steps: Int) -> Firing {
-  last = pots.map(pot => pot.rank()).max() else 0
-  urgent = pots.filter(pot => pot.rank() < last)
-  start = if urgent.is_empty() {
-    Load.empty(kiln, pots, temperature)
-  } else {
-    among_all_pots(Firing.in_stages(kiln, urgent, temperature, steps).new_load, pots, last)
+  claim if succeeds {
+    result.new_load.kiln == kiln
+      and result.new_load.pots == pots
+      and result.new_load.temperature == temperature
   }
 
-  Firing.starting_from(start, effort(start, last, steps))
+  claim if succeeds { has_old_plan(result, kiln, pots, temperature) }
+  claim if succeeds {
+    every pot in pots {
+      if up_to(pots, pot.rank()) != pots {
+        matches_alone(
+          result.new_load,
+          kiln,
+          up_to(pots, pot.rank()),
+          temperature,
+          steps,
+          pot.rank(),
+        )
+      }
+    }
+  }
+
+  last = pots.map(pot => pot.rank()).max() else 0
+  urgent = pots.filter(pot => pot.rank() < last)
+  prove every pot in pots { pot.rank() <= last }
+  prove every pot in pots {
+    if pot.rank() < last {
+      urgent.has(pot) and up_to(urgent, pot.rank()) == up_to(pots, pot.rank())
+    } else {
+      up_to(pots, pot.rank()) == pots
+    }
+  } by {
+    up_to_is_among_urgent(pots, last, pot.rank())
+  }
+
+  if urgent.is_empty() {
+    return Firing.starting_from(Load.empty(kiln, pots, temperature), steps)
+  }
+
+  alone = Firing.in_stages(kiln, urgent, temperature, steps).new_load
+  start = among_all_pots(alone, pots, last)
+  firing = Firing.starting_from(start, effort(start, last, steps))
+  prove keeps_promises_as_well(firing.new_load, alone, yes_rank)
+  firing
+}
+
+proof fn up_to_is_among_urgent(pots: [Pot], last: Int, rank: Int) {
+  claim if rank < last {
+    up_to(pots.filter(pot => pot.rank() < last), rank) == up_to(pots, rank)
+  }
 }
 
 // The steps to spend on adding the pots of rank `last` to `start`. If a dated pot has found no room
@@ -139,8 +195,13 @@ fn among_all_pots(alone: Load, pots: [Pot], last: Int) -> Load {
   var spots = List<Spot?>(), next = 0
   for at, pot in pots {
     invariant spots.size == at and next == pots[..at].count(each => each.rank() < last)
+    invariant every rank: Int {
+      fired_of_rank(pots, spots, rank, at)
+        == fired_of_rank(alone.pots, alone.plan.spots, rank, next)
+    }
 
     if pot.rank() < last {
+      proof place_among_urgent(pots, last, at)
       spots.push(alone.plan.spots[next])
       next += 1
     } else {
@@ -150,6 +211,16 @@ fn among_all_pots(alone: Load, pots: [Pot], last: Int) -> Load {
 
   Load.checked(alone.kiln, pots, alone.temperature, Plan { ..alone.plan, spots })
     else panic("pots that wait can't break a rule")
+}
+
+proof fn place_among_urgent(pots: [Pot], last: Int, at: Int) {
+  require 0 <= at < pots.size, pots[at].rank() < last
+  claim pots.filter(pot => pot.rank() < last).get(pots[..at].count(pot => pot.rank() < last))
+    == pots[at]
+
+  filter_join(pots[..at], pots[at..], pot => pot.rank() < last)
+  filter_join([pots[at]], pots[at + 1..], pot => pot.rank() < last)
+  prove pots == pots[..at] + pots[at..] and pots[at..] == [pots[at]] + pots[at + 1..]
 }
 
 // Fires whichever temperature makes the best load, and the first of them if there's a tie.

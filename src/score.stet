@@ -1,5 +1,5 @@
 // What makes one load better than another.
-import ./load { Load }
+import ./load { Load, Spot }
 import ./pots { Pot, yes_rank }
 
 // `promised` counts the promised pots of each rank.
@@ -13,19 +13,26 @@ pub fn Score.add(edit self, pot: Pot) {
 
 fn Score.kept(self, rank: Int) -> Int { @promised.get(rank) else 0 }
 
-// The most urgent promise on which they differ decides, so nothing makes up for one such pot.
-pub fn Score.beats(self, rival: Score) -> Bool {
-  ranks = @promised.keys() + rival.promised.keys()
-  if ranks.filter(rank => @kept(rank) != rival.kept(rank)).min() is some(first) {
-    return @kept(first) > rival.kept(first)
+// The most urgent rank of which they have different numbers of pots.
+fn Score.first_difference(self, rival: Score) -> Int? {
+  claim if result is some(first) { @kept(first) != rival.kept(first) }
+  claim every rank: Int {
+    if @kept(rank) != rival.kept(rank) { result is some(first) and first <= rank }
   }
 
+  ranks = @promised.keys() + rival.promised.keys()
+  ranks.filter(rank => @kept(rank) != rival.kept(rank)).min()
+}
+
+// Nothing that's less urgent makes up for one promised pot.
+pub fn Score.beats(self, rival: Score) -> Bool {
+  if @first_difference(rival) is some(first) { return @kept(first) > rival.kept(first) }
   (@bulk, @pots) > (rival.bulk, rival.pots)
 }
 
-spec fn promises_kept(load: Load, rank: Int, pot_count: Int) -> Int {
-  range_list(0, pot_count)
-    .count(i => load.plan.spots[i] is not none and load.pots[i].rank() == rank)
+// How many of the first `pot_count` pots have this rank and a spot.
+pub spec fn fired_of_rank(pots: [Pot], spots: [Spot?], rank: Int, pot_count: Int) -> Int {
+  range_list(0, pot_count).count(i => spots[i] is not none and pots[i].rank() == rank)
 }
 
 spec fn bulk_fired(load: Load, pot_count: Int) -> Int {
@@ -39,7 +46,10 @@ spec fn pots_fired(load: Load, pot_count: Int) -> Int {
   range_list(0, pot_count).count(i => load.plan.spots[i] is not none)
 }
 
-pub spec fn kept(load: Load, rank: Int) -> Int { promises_kept(load, rank, load.pots.size) }
+pub spec fn kept(load: Load, rank: Int) -> Int {
+  opaque
+  fired_of_rank(load.pots, load.plan.spots, rank, load.pots.size)
+}
 
 // They fire as many pots of each rank up to `last`.
 pub spec fn is_level(load: Load, rival: Load, last: Int) -> Bool {
@@ -68,13 +78,24 @@ pub spec fn is_no_worse(load: Load, rival: Load) -> Bool {
 }
 
 pub fn Score.of(load: Load) -> Score {
-  claim every rank in 0..=yes_rank { result.kept(rank) == kept(load, rank) }
+  claim every rank: Int {
+    result.kept(rank) == if 0 <= rank <= yes_rank { kept(load, rank) } else { 0 }
+  }
+
   claim result.bulk == bulk_fired(load, load.pots.size)
   claim result.pots == pots_fired(load, load.pots.size)
 
   var score = Score {}
   for i, pot in load.pots {
-    invariant every rank in 0..=yes_rank { score.kept(rank) == promises_kept(load, rank, i) }
+    invariant every rank: Int {
+      score.kept(rank)
+        == if 0 <= rank <= yes_rank {
+          fired_of_rank(load.pots, load.plan.spots, rank, i)
+        } else {
+          0
+        }
+    }
+
     invariant score.bulk == bulk_fired(load, i) and score.pots == pots_fired(load, i)
 
     if load.plan.spots[i] is not none { score.add(pot) }
@@ -87,5 +108,44 @@ pub fn is_better(load: Load, rival: Load) -> Bool {
   claim result == not is_no_worse(rival, load)
   claim if result { is_no_worse(load, rival) }
 
-  Score.of(load).beats(Score.of(rival))
+  (score, rival_score) = (Score.of(load), Score.of(rival))
+  spec difference = score.first_difference(rival_score)
+  prove every rank in 0..=yes_rank {
+    score.kept(rank) == kept(load, rank) and rival_score.kept(rank) == kept(rival, rank)
+  }
+
+  prove if difference is none {
+    is_level(load, rival, yes_rank) and is_level(rival, load, yes_rank)
+  }
+
+  prove if difference is some(first) {
+    0 <= first <= yes_rank
+      and kept(load, first) != kept(rival, first)
+      and is_level(load, rival, first - 1)
+      and is_level(rival, load, first - 1)
+  }
+
+  score.beats(rival_score)
+}
+
+pub proof fn no_worse_is_transitive(a: Load, b: Load, c: Load) {
+  about is_no_worse(a, b), is_no_worse(b, c)
+  claim if is_no_worse(a, b) and is_no_worse(b, c) { is_no_worse(a, c) }
+}
+
+// A load that's no worse than another does as well by the promises as whatever that one matches.
+pub proof fn promises_kept_is_transitive(a: Load, b: Load, c: Load, last: Int) {
+  about keeps_promises_as_well(a, b, yes_rank), keeps_promises_as_well(b, c, last)
+  claim if last <= yes_rank
+      and keeps_promises_as_well(a, b, yes_rank)
+      and keeps_promises_as_well(b, c, last) {
+    keeps_promises_as_well(a, c, last)
+  }
+}
+
+pub proof fn no_worse_keeps_promises(a: Load, b: Load, c: Load, last: Int) {
+  about is_no_worse(a, b), keeps_promises_as_well(b, c, last)
+  claim if last <= yes_rank and is_no_worse(a, b) and keeps_promises_as_well(b, c, last) {
+    keeps_promises_as_well(a, c, last)
+  }
 }
