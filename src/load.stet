@@ -214,17 +214,34 @@ pub fn Load.waiting(self) -> List<Size> {
   found
 }
 
-// The pots that are left for next time, in the list's order.
-pub fn Load.left(self) -> List<Pot> { @waiting().map(i => @pots[i]) }
+// How many of the first `pot_count` pots are like this one, and either have a spot or don't.
+pub spec fn Load.copies(self, pot: Pot, is_fired: Bool, pot_count: Int) -> Int {
+  range_list(0, pot_count).count(i => @pots[i] == pot and (@plan.spots[i] is not none) == is_fired)
+}
 
 // The pots that are in the kiln, in the list's order.
-pub fn Load.fired(self) -> List<Pot> {
+pub fn Load.fired(self) -> List<Pot> { @select(is_fired: true) }
+
+// The pots that are left for next time, in the list's order.
+pub fn Load.left(self) -> List<Pot> { @select(is_fired: false) }
+
+fn Load.select(self, is_fired: Bool) -> List<Pot> {
+  claim every pot: Pot { result.count_of(pot) == @copies(pot, is_fired, @pots.size) }
+
   var found = List<Pot>()
   for at, place in @plan.spots {
-    if place is not none { found.push(@pots[at]) }
+    invariant every pot: Pot { found.count_of(pot) == @copies(pot, is_fired, at) }
+
+    if (place is not none) == is_fired { found.push(@pots[at]) }
   }
 
   found
+}
+
+pub proof fn every_pot_is_fired_or_left(load: Load, pot: Pot) {
+  claim load.fired().count_of(pot) + load.left().count_of(pot) == load.pots.count_of(pot)
+  claim load.copies(pot, true, load.pots.size) + load.copies(pot, false, load.pots.size)
+    == load.pots.count_of(pot)
 }
 
 pub proof fn no_pot_is_lost(load: Load, i: Size) {

@@ -149,6 +149,37 @@ fn run(options: Options) {
     last Firing.best returned chosen and io.printed() == report(chosen)
   }
 
+  // A schedule is planned for the two files and the options, and is all that's printed.
+  claim before schedule_text(terms, ready, first_day, days_apart) {
+    Kiln.parse returned terms.kiln
+      and pots.parse returned ready
+      and terms.temperature == options.temperature.map(asked => pots.temperature_key(asked))
+      and terms.most_firings == (options.most_firings else 20)
+      and options.first_day == first_day
+      and days_apart == (options.days_apart else 7)
+  }
+
+  claim if succeeds and options.first_day is not none {
+    last schedule_text returned text and io.printed() == text
+  }
+
+  // The only file that's written is a new one, with the pots that the chosen load leaves. It's
+  // removed only by a run that fails, and never if the save found that the name was taken.
+  claim never uses files except [files.read, io.save_new, io.remove]
+  claim before io.save_new(_, saved, _) {
+    last Firing.best returned chosen
+      and last pots.parse(list) returned _
+      and saved == rest_list(list, chosen.new_load.left())
+  }
+
+  claim before io.remove(_, _) {
+    io.save_new called and not io.save_new failed io.Error { reason: :exists, .. }
+  }
+
+  claim if succeeds {
+    io.remove never called and (options.rest is none or io.save_new returned _)
+  }
+
   kiln = read_file(options.kiln, text => Kiln.parse(text))
   (list, ready) = read_file(options.pots, text => (Text(text), pots.parse(text)))
   if ready.is_empty() {

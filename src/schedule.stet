@@ -1,7 +1,7 @@
 // One firing after another, each planned from the pots that the earlier ones left.
 import ./firing { Firing }
 import ./kiln { Kiln }
-import ./load { Load }
+import ./load { Load, every_pot_is_fired_or_left }
 import ./old_module { OldModule }
 import ./pots { Pot, temperatures }
 import ./score { is_better }
@@ -11,11 +11,30 @@ pub type Schedule {
   pub readonly loads: List<Load>,
   pub readonly left: List<Pot>,
 }
+  // Each firing is planned from just what the one before it left.
+  claim every i, load in @loads {
+    load.pots == if i == 0 { @pots } else { @loads[i - 1].left() }
+  }
+  claim @left == if @loads.last() is some(load) { load.left() } else { @pots }
+
+  // Every pot is fired once or left once.
+  claim every pot: Pot {
+    @loads.sum(load => load.copies(pot, true, load.pots.size)) + @left.count_of(pot)
+      == @pots.count_of(pot)
+  }
 
 // `temperature` is the one that the potter chose for every firing, if any.
 pub data Terms { kiln: Kiln, temperature: Text?, most_firings: Size }
 
 fn Terms.temperatures_of(self, pots: [Pot]) -> List<Text> {
+  claim if @temperature is some(chosen) {
+    every label in result { label == chosen }
+  }
+
+  claim every pot in pots {
+    if @temperature is none or @temperature == pot.temperature { result.has(pot.temperature) }
+  }
+
   temperatures(pots).filter(label => @temperature is none or @temperature == label)
 }
 
@@ -24,13 +43,45 @@ fn Schedule.empty(pots: [Pot]) -> Schedule { Schedule { pots, loads: [], left: p
 fn Schedule.add(edit self, load: Load) {
   proved require load.pots == @left
 
+  prove every pot: Pot {
+    load.copies(pot, true, load.pots.size) + load.copies(pot, false, load.pots.size)
+      == load.pots.count_of(pot)
+  } by {
+    every_pot_is_fired_or_left(load, pot)
+  }
+
   @loads.push(load)
   @left = load.left()
 }
 
+spec fn Schedule.follows(self, terms: Terms, pots: [Pot]) -> Bool {
+  @pots == pots and @loads.size <= terms.most_firings and every load in @loads {
+    load.kiln == terms.kiln and (terms.temperature is none or terms.temperature == load.temperature)
+  }
+}
+
+// It's the load that a single firing of its pots gets.
+spec fn is_single_firing(load: Load, terms: Terms, steps: Int) -> Bool {
+  any Firing.best(kiln, pots, labels, asked_steps) returned firing {
+    kiln == terms.kiln
+      and pots == load.pots
+      and labels == terms.temperatures_of(load.pots)
+      and asked_steps == steps
+      and firing.new_load == load
+  }
+}
+
 pub fn Schedule.new_plan(terms: Terms, pots: [Pot], steps: Int) -> Schedule {
+  claim if succeeds { result.follows(terms, pots) }
+  claim if succeeds {
+    every load in result.loads { is_single_firing(load, terms, steps) }
+  }
+
   var schedule = Schedule.empty(pots)
   while schedule.loads.size < terms.most_firings {
+    invariant schedule.follows(terms, pots)
+    invariant every load in schedule.loads { is_single_firing(load, terms, steps) }
+
     labels = terms.temperatures_of(schedule.left)
     if labels.is_empty() { break }
     load = Firing.best(terms.kiln, schedule.left, labels, steps).new_load
@@ -43,8 +94,12 @@ pub fn Schedule.new_plan(terms: Terms, pots: [Pot], steps: Int) -> Schedule {
 
 // Returns none if one of the old module's plans breaks a rule.
 pub fn Schedule.old_plan(terms: Terms, pots: [Pot]) -> Schedule? {
+  claim if succeeds and result is some(schedule) { schedule.follows(terms, pots) }
+
   var schedule = Schedule.empty(pots)
   while schedule.loads.size < terms.most_firings {
+    invariant schedule.follows(terms, pots)
+
     labels = terms.temperatures_of(schedule.left)
     if labels.is_empty() { break }
     load = try best_old_load(terms.kiln, schedule.left, labels)
@@ -58,6 +113,9 @@ pub fn Schedule.old_plan(terms: Terms, pots: [Pot]) -> Schedule? {
 // As with the new plan, a tie goes to the first temperature.
 fn best_old_load(kiln: Kiln, pots: [Pot], labels: [Text]) -> Load? {
   require not labels.is_empty()
+  claim if succeeds and result is some(load) {
+    load.kiln == kiln and load.pots == pots and labels.has(load.temperature)
+  }
 
   var best = Load.empty(kiln, pots, labels[0])
   for label in labels {
