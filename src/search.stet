@@ -32,9 +32,13 @@ type Contest {
   kiln: read Kiln,
   pots: [Pot],
   wanted: [Size],              // the positions in `pots` of those to load
+  priorities: List<Priority>,  // one for each that's wanted
   post_heights: List<Length>,  // those of which there's a set, and which clear some pot
   steps_per_round: Int,
 }
+
+// What a pot is ranked by, which is worked out once since every trial ranks them all.
+type Priority { pot: Size, rank: Int, ln_diameter: F64, ln_height: F64 }
 
 type Entrant { draft: Draft, score: Score, rng: random.Rng }
 
@@ -44,7 +48,13 @@ fn Contest.new(kiln: Kiln, pots: [Pot], wanted: [Size], steps_per_round: Int) ->
       and wanted.any(i => pots[i].height + kiln.gap <= height)
   })
 
-  Contest { kiln, pots, wanted, post_heights, steps_per_round }
+  priorities = wanted.map(i => {
+    pot = pots[i]
+    (ln_diameter, ln_height) = (F64(pot.diameter).ln(), F64(pot.height).ln())
+    Priority { pot: i, rank: pot.rank(), ln_diameter, ln_height }
+  })
+
+  Contest { kiln, pots, wanted, priorities, post_heights, steps_per_round }
 }
 
 // Returns a draft that's at least as good as `first`.
@@ -157,10 +167,9 @@ fn Contest.unload_some(self, edit draft: Draft, edit rng: random.Rng) {
 // to chance. Returns the steps that it took.
 fn Contest.refill(self, edit draft: Draft, edit rng: random.Rng) -> Int {
   (width_weight, height_weight, noise) = (3.0 * rng.float() - 1.0, 2.0 * rng.float(), rng.float())
-  var ranked = @wanted.map(i => {
-    pot = @pots[i]
-    size = width_weight * F64(pot.diameter).ln() + height_weight * F64(pot.height).ln()
-    (pot.rank(), noise * rng.float() - size, i)
+  var ranked = @priorities.map(priority => {
+    size = width_weight * priority.ln_diameter + height_weight * priority.ln_height
+    (priority.rank, noise * rng.float() - size, priority.pot)
   })
 
   ranked.sort_by(entry => (entry.0, entry.1))
