@@ -1,6 +1,7 @@
 import ./firing { Firing }
 import ./kiln { PostStock }
 import ./load { Spot }
+import ./pots { Promise }
 import ./samples { due, garage_kiln, pot, random_kiln, random_pots, yes_or_no }
 
 fn searched_from(start: Load, steps: Int) -> Load {
@@ -61,13 +62,19 @@ test "even with no time, the search keeps all that its start had gained" (seed: 
   expect not Score.of(start).beats(Score.of(searched_from(start, steps: 0)))
 }
 
-// The best (promised pots, bulk) when a shelf holds just one pot, by trying every stack.
-fn best_by_trying_all(pots: [Pot], sets: [Length], room: Int, shelves: Int) -> (Int, Int) {
-  var best = (0, 0)
+// The pots of the earlier date, of the later one and with a yes, and then the bulk.
+fn merit(pots: [Pot]) -> List<Int> {
+  promises: List<Promise> = [due("2027-01-31"), due("2027-02-01"), :yes]
+  promises.map(promise => pots.count(pot => pot.promise == promise))
+    + [pots.sum(pot => Int(pot.diameter) * pot.diameter * pot.height)]
+}
+
+// The best pots to fire when a shelf holds just one, by trying every stack.
+fn best_by_trying_all(pots: [Pot], sets: [Length], room: Int, shelves: Int) -> List<Pot> {
+  var best = List<Pot>()
   for i, pot in pots {
     if pot.height + 10 > room - 15 { continue }
-    own = (if pot.is_promised() { 1 } else { 0 }, Int(pot.diameter) * pot.diameter * pot.height)
-    if own > best { best = own }
+    if merit([pot]) > merit(best) { best = [pot] }
     for j, posts in sets {
       if shelves == 1 or pot.height + 10 > posts { continue }
       above = best_by_trying_all(
@@ -76,26 +83,44 @@ fn best_by_trying_all(pots: [Pot], sets: [Length], room: Int, shelves: Int) -> (
         room - 15 - posts,
         shelves - 1,
       )
-      both = (own.0 + above.0, own.1 + above.1)
-      if posts + 15 <= room and both > best { best = both }
+      both = above + [pot]
+      if posts + 15 <= room and merit(both) > merit(best) { best = both }
     }
   }
 
   best
 }
 
-test "with pots too wide to share a shelf, it finds the best load there is" (seed: u32) {
+fn expect_the_best_load(seed: u32, has_dates: Bool, steps: Int) {
   var rng = random.new(seed)
   sets: List<Length> = List.filled_by(3, _ => 50 * rng.between(1, 5))
-  pots =
-    List.filled_by(5, _ => pot(rng.between(200, 300), rng.between(20, 260), yes_or_no(edit rng)))
+  pots = List.filled_by(5, _ => {
+    promise = if has_dates and rng.chance(0.6) {
+      due(if rng.chance(0.5) { "2027-01-31" } else { "2027-02-01" })
+    } else {
+      yes_or_no(edit rng)
+    }
+
+    pot(rng.between(200, 300), rng.between(20, 260), promise)
+  })
+
   kiln = Kiln { ..garage_kiln(), posts: sets.map(height => PostStock { height, count: 3 }) }
 
-  // A firing plans the promised pots first, and the search then goes on from there.
-  for load in [searched(kiln, pots, 200_000), Firing.at(kiln, pots, "cone 6", 200_000).new_load] {
-    score = Score.of(load)
-    expect (score.promised.values().sum(), score.bulk) == best_by_trying_all(pots, sets, 570, 4)
+  // A firing plans the most urgent pots first, and the search then goes on from there.
+  best = merit(best_by_trying_all(pots, sets, 570, 4))
+  for load in [searched(kiln, pots, 200_000), Firing.at(kiln, pots, "cone 6", steps).new_load] {
+    expect merit(load.fired()) == best
   }
+}
+
+test "with pots too wide to share a shelf, it finds the best load there is" (seed: u32) {
+  expect_the_best_load(seed, has_dates: false, steps: 200_000)
+}
+
+// Once a dated pot is left out, the later stages get a twentieth of the steps.
+test "it finds the best load of such pots by their dates, too" (seed: u32) {
+  set_time_limit(120s)
+  expect_the_best_load(seed, has_dates: true, steps: 4_000_000)
 }
 
 test "a crowd of small pots gets every shelf, even when there's no time to try every stack" {
