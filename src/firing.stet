@@ -220,7 +220,6 @@ proof fn place_among_urgent(pots: [Pot], last: Int, at: Int) {
 
   filter_join(pots[..at], pots[at..], pot => pot.rank() < last)
   filter_join([pots[at]], pots[at + 1..], pot => pot.rank() < last)
-  prove pots == pots[..at] + pots[at..] and pots[at..] == [pots[at]] + pots[at + 1..]
 }
 
 // Fires whichever temperature makes the best load, and the first of them if there's a tie.

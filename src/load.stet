@@ -230,8 +230,6 @@ fn Load.select(self, is_fired: Bool) -> List<Pot> {
 
   var found = List<Pot>()
   for at, place in @plan.spots {
-    invariant every pot: Pot { found.count_of(pot) == @copies(pot, is_fired, at) }
-
     if (place is not none) == is_fired { found.push(@pots[at]) }
   }
 

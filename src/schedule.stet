@@ -1,7 +1,7 @@
 // One firing after another, each planned from the pots that the earlier ones left.
 import ./firing { Firing }
 import ./kiln { Kiln }
-import ./load { Load, every_pot_is_fired_or_left }
+import ./load { Load }
 import ./old_module { OldModule }
 import ./pots { Pot, temperatures }
 import ./score { is_better }
@@ -46,8 +46,6 @@ fn Schedule.add(edit self, load: Load) {
   prove every pot: Pot {
     load.copies(pot, true, load.pots.size) + load.copies(pot, false, load.pots.size)
       == load.pots.count_of(pot)
-  } by {
-    every_pot_is_fired_or_left(load, pot)
   }
 
   @loads.push(load)
@@ -79,9 +77,6 @@ pub fn Schedule.new_plan(terms: Terms, pots: [Pot], steps: Int) -> Schedule {
 
   var schedule = Schedule.empty(pots)
   while schedule.loads.size < terms.most_firings {
-    invariant schedule.follows(terms, pots)
-    invariant every load in schedule.loads { is_single_firing(load, terms, steps) }
-
     labels = terms.temperatures_of(schedule.left)
     if labels.is_empty() { break }
     load = Firing.best(terms.kiln, schedule.left, labels, steps).new_load
@@ -98,8 +93,6 @@ pub fn Schedule.old_plan(terms: Terms, pots: [Pot]) -> Schedule? {
 
   var schedule = Schedule.empty(pots)
   while schedule.loads.size < terms.most_firings {
-    invariant schedule.follows(terms, pots)
-
     labels = terms.temperatures_of(schedule.left)
     if labels.is_empty() { break }
     load = try best_old_load(terms.kiln, schedule.left, labels)

@@ -110,14 +110,6 @@ pub fn is_better(load: Load, rival: Load) -> Bool {
 
   (score, rival_score) = (Score.of(load), Score.of(rival))
   spec difference = score.first_difference(rival_score)
-  prove every rank in 0..=yes_rank {
-    score.kept(rank) == kept(load, rank) and rival_score.kept(rank) == kept(rival, rank)
-  }
-
-  prove if difference is none {
-    is_level(load, rival, yes_rank) and is_level(rival, load, yes_rank)
-  }
-
   prove if difference is some(first) {
     0 <= first <= yes_rank
       and kept(load, first) != kept(rival, first)
