@@ -37,8 +37,11 @@
   a temperature that it wouldn't have fired.
 - A schedule doesn't skip a day, or hold a pot back for its date. A pot fired on its date isn't late,
   and one that's never fired counts as waiting and not as late.
-- The rest list keeps the list's quotes, line endings and byte-order mark. A count is rewritten only
-  if it's lowered. A rest list that has only its heading is refused as a list, like any with no pots.
+- There's no year 0, so a date in it is refused. Days late are written without commas.
+- With `--rest`, a page that's lost to a closed pipe exits with 3, and the rest list is removed.
+- The rest list keeps the list's quotes, its first line's ending and any byte-order mark.
+  A count is rewritten only if it's lowered. A rest list that has only its heading is refused as a
+  list, like any with no pots.
 - A pot counts as a solid upright cylinder, so nothing is nested or stacked. "Space filled" is those
   cylinders' share of a cylinder as wide as a shelf and as tall as the kiln.
 - A pot may reach the edge of its shelf. The space to the kiln's wall is the shelf's own.

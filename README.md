@@ -1,8 +1,8 @@
 # Shelves in the Kiln
 
-Chooses post heights and pot positions together for a small round kiln, with promised pieces first.
-It draws each shelf, and compares what it leaves for next time with what the old Python module's
-tallest-first loading leaves.
+Chooses post heights and pot positions together for a small round kiln, with the most urgent pieces
+first. It draws each shelf, or schedules every firing, and compares what it leaves for next time with
+what the old Python module's tallest-first loading leaves.
 
 ## Running it
 Building needs Python 3.11 or later, and a C compiler. Keep out/shelves.foreign beside the program.
@@ -10,11 +10,16 @@ Building needs Python 3.11 or later, and a C compiler. Keep out/shelves.foreign 
     stet release -o out/shelves
     out/shelves examples/kiln.json examples/pots.csv
     out/shelves examples/kiln.json examples/pots.csv --temperature "cone 04"
+    out/shelves examples/kiln.json examples/pots.csv --rest next.csv
+    out/shelves examples/kiln.json examples/pots.csv --from 2027-02-01
 
 Without `--temperature`, it fires whichever makes the best load, and takes a second or two for each.
 Thousands of beads to a shelf take far longer: 5,000 can take from 20 seconds to two minutes.
-The best load has the most promised pots, and then fills the most space. The first example prints
-where the posts stand, four shelves like this one, and then the comparison:
+Each different date adds up to a second or so, and a few seconds in a list of thousands.
+
+The best load has the most pots of the earliest date, then of the next, and so on, then the most
+`yes` pots, and then fills the most space. The first example prints where the posts stand, four
+shelves like this one, and then the comparison:
 
 ```text
 Shelf 1: 100 mm posts
@@ -69,8 +74,39 @@ No.  Pot                       Why                 New plan  Old plan
  11  Planter                   fires at cone 04           2         2
 ```
 
-It exits with 2 for a mistake in the input, 1 if the old module fails or objects to the plan, and 3
-if the output can't be written.
+**`--rest FILE`** also writes the waiting pots as next time's list: your own heading and rows, with
+lower counts, and without finished or blank rows. FILE has to be new. It's saved just before the page
+is printed, and removed if printing fails, so only a run that's killed just then leaves it behind.
+
+**`--from DATE`** prints a schedule instead of the page. Firings start that day, `--every DAYS` apart
+(1 to 365, or 7), until no pot that's left fits or there have been `--firings N` (1 to 100, or 20).
+Each is the load that you'd get by using `--rest` after every firing, which is also how to see its
+shelves. A pot that's fired after its date reads `Urn (due 2027-02-14, 3 days late)`. Sixty ordinary
+pots with ten dates and two temperatures take about ten seconds. The last example ends:
+
+```text
+Firing 3 on 2027-02-15, at cone 6: 3% full.
+No.  Pot         Count
+  3  Bud vase        2
+  8  Spoon rest      4
+
+                       New plan  Old plan
+Firings                       3         3
+Pots fired                   37        37
+Pots fired late               0         0
+Pots waiting                  1         1
+Promised pots waiting         0         0
+
+Left for next time
+No.  Pot      Why                 New plan  Old plan
+ 10  Platter  wider than a shelf         1         1
+```
+
+The old plan works through its own leftovers, so its totals can be better, though no load of the new
+plan is worse than the old module's for the same pots.
+
+It exits with 2 for a mistake in the input or a `--rest` file that exists, 1 if the old module fails
+or objects to the plan, and 3 if the output or the rest list can't be written.
 
 ## The two files
 Lengths are whole millimetres, up to 10,000.
@@ -96,12 +132,12 @@ right. The plan gives their places, and the gap is measured from those.
 | `name` | what to call it |
 | `diameter`, `height` | at its widest and tallest, with any handle, spout or lid |
 | `temperature` | any label, such as `cone 6` or `1240`. Pots share a load only if theirs match |
-| `promised` | `yes`, `no` or empty |
+| `promised` | the last day to fire it, as in `2027-02-14`, or `yes`, `no` or empty |
 | `count` | how many are alike, up to 1,000 a row. Empty means one |
 
 ## What's proved, checked and tested
-**Checked on every run.** No plan is printed unless it passes a check, which is proved to accept
-exactly the plans in which:
+**Checked on every run.** No plan is printed, by itself or in a schedule, unless it passes a check,
+which is proved to accept exactly the plans in which:
 - every pot is wholly on its shelf, and keeps the gap from the other pots, the posts, and the shelf
   above or the lid
 - every pot that's placed has the load's temperature
@@ -118,22 +154,33 @@ They say what's true of any plan that's printed. That a run ends with a plan is 
 - The three posts are on the shelf, within 2 mm of its edge, and evenly spaced apart from
   rounding. They don't overlap, and on any shelf wider than 4 mm they surround its middle.
 - The new load is no worse than the old module's plan for the same pots and temperature: by promised
-  pots, then volume, then the number of pots. That plan is left out only if it breaks a rule.
+  pots date by date, then volume, then the number of pots. That plan is left out only if it breaks a
+  rule.
 - Without `--temperature`, every temperature in the list is planned, and the best of the loads that
   were found is fired.
-- At least as many promised pots are fired as if they were the only pots in the list, whichever plan
-  and temperature win. They may not be the same ones. This takes the old module to give the same
-  plan when it's asked twice.
-- When a firing is planned and the run succeeds, its report is printed whole, with nothing else.
+- For each date, and for `yes`, the load does as well by the promises up to there as if they were the
+  only pots in the list, whichever plan and temperature win. They may not be the same pots. This
+  takes the old module to give the same plan when it's asked twice.
+- In both schedules, every pot is fired once or left once. Each firing is planned from what the one
+  before it left, and keeps to `--temperature`, and there are no more than `--firings`. The new
+  plan's are planned just as a single firing is.
+- When a run succeeds, its page or schedule is printed whole, with nothing else.
+- The only file that's written is a new one, which is made from the list and the pots that the
+  printed load leaves. A run that finds the name taken removes nothing.
 - A pot that's too wide or too tall is in no valid load, and any other would fit by itself.
 
 **Only tested.**
 - That the page says what the load is. The tests follow the page as a potter would, and expect to
   build the very load that passed the check. They also compare the drawings dot by dot, and both
   plans' totals and waiting pots.
+- That the rest list's text has just the waiting pots and keeps every other cell, so that it gets
+  the schedule's next firing, and that a failed run leaves no file.
+- That a schedule goes on while a pot fits, that the old one fires its best temperature, and that
+  the printed days, counts and lateness are the schedule's.
 - The search: that its plans pass the check, and how good they are. It's compared with trying every
   stack on small cases, and has to find tall stacks that are known to fit. In general a better load
-  may exist, even one with more promised pots, so "no room" means that the search found none.
+  may exist, even one with more promised pots, so "no room" means that the search found none. Once
+  a dated pot has found no room, the search spends a twentieth as long on each less urgent group.
 - Reading the files and the options, including which labels count as one temperature.
 - That a tie between temperatures goes to the first.
 - All of the Python. The original module wasn't supplied, so legacy/kiln_loader.py is written from
@@ -141,5 +188,6 @@ They say what's true of any plan that's printed. That a run ends with a plan is 
 
 ## The code
 src/load.stet has the rules. src/search.stet proposes a plan, by editing a src/draft.stet with places
-from src/packing.stet. src/firing.stet sets it beside the old module's, first for the promised pots
-alone and then for them all. src/report.stet and src/sketch.stet print it.
+from src/packing.stet. src/firing.stet sets it beside the old module's, first for the earliest date's
+pots alone, and then adding each less urgent group. src/report.stet and src/sketch.stet print it, and
+src/rest.stet writes what's left. src/schedule.stet repeats that, and src/timetable.stet prints it.
