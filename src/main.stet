@@ -81,6 +81,15 @@ fn planned<T: Owned>(plan: fn() -> T fails glue.LibraryError | Vetoed) -> T {
 }
 
 fn schedule_text(terms: Terms, ready: [Pot], first_day: RealDate, days_apart: DaysApart) -> Text {
+  claim if succeeds { last timetable returned result }
+  claim before timetable(shown_terms, plans, days) {
+    shown_terms == terms
+      and last Schedule.new_plan(terms, ready, search.default_steps) returned new_plan
+      and last Schedule.old_plan(terms, ready) returned old_plan
+      and plans == (if old_plan is some(valid) { [new_plan, valid] } else { [new_plan] })
+      and last firing_days(first_day, days_apart, _) returned some(days)
+  }
+
   var plans: List<Schedule> = [planned(() => Schedule.new_plan(terms, ready, search.default_steps))]
   if planned(() => Schedule.old_plan(terms, ready)) is some(old_plan) { plans.push(old_plan) }
 
