@@ -1,9 +1,14 @@
 # Notes
 
 ## Open questions
-- **Does a date that has passed still come first?** We took it to, since the ticket orders pots by
-  date alone. So a pot that's late already can make one that's still in time late too.
-- **What if a firing would fall after 9999-12-31?** We took that `--from` to be a bad date.
+- **Should a temperature whose load is too small be passed over even if that breaks rule 5 or 6?** We
+  took those rules to come first. Say that a promised dish fills 9% and keeps out an urn that the old
+  plan fires at 70%. Passing over would do worse than the old plan, so with `--min-fill 20` the urn
+  is that temperature's load, and the dish waits. The same goes for a big enough load that the more
+  urgent pots would get by themselves. Such a load competes with the other temperatures' as usual.
+- **Should a promised pot be left out whenever that would reach the minimum?** We took it not to be,
+  beyond those two cases. So "no load fills 20%" is about the loads that were planned, and a wide,
+  flat promised pot can hold back pots that would fill the kiln without it.
 
 ## Rules that must always hold
 1. No pot is closer than the gap to another pot, a post, the shelf above it or the lid, and none
@@ -18,12 +23,16 @@
 7. Every firing of a schedule keeps these rules, and is exactly the load that I'd get without
    `--from`, having used `--rest` after each earlier firing.
 8. `--rest` never changes a file that exists, and a failed run leaves no new file.
+9. No load under my `--min-fill` is ever fired, by either plan, even with promised pots in it. It's
+   measured by "Space filled", as printed.
+10. A pot that's held back is listed as waiting, and is in the rest list.
 
 ## Other rules
 - The same files always give the same plan.
 - The better load has more pots of the earliest date, then of the next, and so on, then more `yes`
   pots, then more space filled, then more pots. Among pots that are equally urgent, only the number
   fired matters, so other pots may change which of them go in.
+- A date that has passed still comes first.
 - Posts are single and shelves are whole.
 - Temperatures match whatever their case, the spaces around them, or the kind and number of spaces
   between their words. They're printed in lower case. Nothing is converted: `cone 6`, `cone6`,
@@ -35,6 +44,14 @@
   new plan may build on those plans, but the report compares only the one for the whole list.
 - The old module's schedule is left out whole if any plan that it weighed breaks a rule, even one for
   a temperature that it wouldn't have fired.
+- A temperature whose load is too small is passed over, except as in the first question above. If
+  every one is, the page says "Don't fire yet", or the schedule ends. An old load that's too small
+  counts as firing nothing.
+- "No room" reads "load too small" on the "Don't fire yet" page, and in a schedule with `--min-fill`
+  whose new plan has fewer firings than its limit. In both, "fires at" needs `--temperature`.
+- If no pot of the `--temperature` fits, the page says that and not "Don't fire yet", even if other
+  pots would fit. A schedule never says "Don't fire yet", even if it has no firings.
+- A schedule that would run past 9999-12-31 is refused.
 - A schedule doesn't skip a day, or hold a pot back for its date. A pot fired on its date isn't late,
   and one that's never fired counts as waiting and not as late.
 - There's no year 0, so a date in it is refused. Days late are written without commas.
