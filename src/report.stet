@@ -7,7 +7,7 @@ import ./geometry { Offset, Point }
 import ./kiln { Kiln, posts_per_shelf }
 import ./load { Load }
 import ./pots { Pot }
-import ./score { Score }
+import ./score { Score, percent_full }
 import ./sketch { sketch }
 
 const legend = """
@@ -82,12 +82,6 @@ fn place(center: Point) -> Text {
 
 fn direction(offset: Offset, negative: Str, positive: Str) -> Text {
   "{offset.abs()} {if offset < 0 { negative } else { positive }}"
-}
-
-// The share of the column above the bottom shelf that the pots' cylinders take.
-pub fn percent_full(load: Load) -> Int {
-  space: Int = load.kiln.shelf_diameter * load.kiln.shelf_diameter * load.kiln.height
-  (100 * Score.of(load).bulk + space / 2) / space
 }
 
 // `loads` is the new load, and then the old one if there is one.

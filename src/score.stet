@@ -1,4 +1,5 @@
-// What makes one load better than another.
+// What makes one load better than another, and how full it is.
+import ./kiln { Kiln }
 import ./load { Load, Spot }
 import ./pots { Pot, yes_rank }
 
@@ -29,6 +30,17 @@ pub fn Score.beats(self, rival: Score) -> Bool {
   if @first_difference(rival) is some(first) { return @kept(first) > rival.kept(first) }
   (@bulk, @pots) > (rival.bulk, rival.pots)
 }
+
+// The least "Space filled" that's worth a firing. With 0, every load is.
+pub type MinFill = Int where 0 <= it <= 100
+
+// The share of the column above the bottom shelf that the pots' cylinders take.
+pub fn Score.percent_of(self, kiln: Kiln) -> Int {
+  space: Int = kiln.shelf_diameter * kiln.shelf_diameter * kiln.height
+  (100 * @bulk + space / 2) / space
+}
+
+pub fn percent_full(load: Load) -> Int { Score.of(load).percent_of(load.kiln) }
 
 // How many of the first `pot_count` pots have this rank and a spot.
 pub spec fn fired_of_rank(pots: [Pot], spots: [Spot?], rank: Int, pot_count: Int) -> Int {

@@ -10,7 +10,7 @@ import ./geometry { Circle, Length, Point, middle }
 import ./kiln { Kiln, posts_per_shelf }
 import ./load { Load, Plan }
 import ./pots { Pot }
-import ./score { Score }
+import ./score { MinFill, Score }
 
 // This takes about a second. Ten times as many fill a kiln only about half a percent more.
 pub const default_steps = 20_000_000
@@ -19,13 +19,15 @@ const most_entrants = 64
 const sure_entrants = 4
 
 // Looks for a better plan than `start`'s, for the same pots. `steps` is the effort for each round.
-pub fn search(start: Load, steps: Int) -> Plan {
+// A plan that reaches `min_fill` counts as better than any that doesn't.
+pub fn search(start: Load, steps: Int, min_fill: MinFill = 0) -> Plan {
   var wanted = List<Size>()
   for i, pot in start.pots {
     if start.could_take(pot) { wanted.push(i) }
   }
 
-  Contest.new(start.kiln, start.pots, wanted, steps).winner(Draft.of(start)).plan(start.pots.size)
+  contest = Contest.new(start.kiln, start.pots, wanted, steps, min_fill)
+  contest.winner(Draft.of(start)).plan(start.pots.size)
 }
 
 type Contest {
@@ -35,6 +37,7 @@ type Contest {
   priorities: List<Priority>,  // one for each that's wanted
   post_heights: List<Length>,  // those of which there's a set, and which clear some pot
   steps_per_round: Int,
+  min_fill: MinFill,
 }
 
 // What a pot is ranked by, which is worked out once since every trial ranks them all.
@@ -42,7 +45,13 @@ type Priority { pot: Size, rank: Int, ln_diameter: F64, ln_height: F64 }
 
 type Entrant { draft: Draft, score: Score, rng: random.Rng }
 
-fn Contest.new(kiln: Kiln, pots: [Pot], wanted: [Size], steps_per_round: Int) -> Contest {
+fn Contest.new(
+  kiln: Kiln,
+  pots: [Pot],
+  wanted: [Size],
+  steps_per_round: Int,
+  min_fill: MinFill,
+) -> Contest {
   post_heights = Set.of(kiln.posts.map(stock => stock.height)).keys().filter(height => {
     kiln.posts_owned(height) >= posts_per_shelf
       and wanted.any(i => pots[i].height + kiln.gap <= height)
@@ -54,7 +63,7 @@ fn Contest.new(kiln: Kiln, pots: [Pot], wanted: [Size], steps_per_round: Int) ->
     Priority { pot: i, rank: pot.rank(), ln_diameter, ln_height }
   })
 
-  Contest { kiln, pots, wanted, priorities, post_heights, steps_per_round }
+  Contest { kiln, pots, wanted, priorities, post_heights, steps_per_round, min_fill }
 }
 
 // Returns a draft that's at least as good as `first`.
@@ -80,9 +89,15 @@ fn Contest.winner(self, take first: Draft) -> Draft {
     }
 
     if entrants.size == 1 { return entrants[0].draft }
-    entrants.sort_with((a, b) => a.score.beats(b.score))
+    entrants.sort_with((a, b) => @prefers(a.score, b.score))
     entrants.truncate(entrants.size / 2)
   }
+}
+
+fn Contest.prefers(self, score: Score, rival: Score) -> Bool {
+  is_enough = score.percent_of(@kiln) >= @min_fill
+  is_rival_enough = rival.percent_of(@kiln) >= @min_fill
+  if is_enough == is_rival_enough { score.beats(rival) } else { is_enough }
 }
 
 fn Contest.has_every_pot(self, entrant: Entrant) -> Bool { entrant.score.pots == @wanted.size }
@@ -133,7 +148,7 @@ fn Contest.improve(self, edit entrant: Entrant, steps: Int) {
 
     // A tie is accepted, since moving pots about may open a hole for the next trial.
     score = trial.score(@pots)
-    if not entrant.score.beats(score) {
+    if not @prefers(entrant.score, score) {
       entrant.draft = trial
       entrant.score = score
     }

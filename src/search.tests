@@ -2,10 +2,11 @@ import ./firing { Firing }
 import ./kiln { PostStock }
 import ./load { Spot }
 import ./pots { Promise }
+import ./score { is_better, percent_full }
 import ./samples { due, garage_kiln, pot, random_kiln, random_pots, yes_or_no }
 
-fn searched_from(start: Load, steps: Int) -> Load {
-  Load.checked(start.kiln, start.pots, start.temperature, search(start, steps))
+fn searched_from(start: Load, steps: Int, min_fill: MinFill = 0) -> Load {
+  Load.checked(start.kiln, start.pots, start.temperature, search(start, steps, min_fill))
     else panic("the search broke a rule")
 }
 
@@ -183,4 +184,22 @@ test "posts that are taller than their pots need don't keep out the last shelf" 
 
   pots = sizes.map(((diameter, height)) => pot(diameter, height, :yes))
   expect searched(kiln, pots, default_steps).waiting() == []
+}
+
+test "given a minimum, it adds to a load that reaches it, and no promise can make that too small" {
+  pots = [pot(300, 500), pot(400, 50, :yes), pot(30, 30, :yes), pot(380, 40, :yes)]
+  plan = Plan { post_heights: [], spots: [Spot { shelf: 0, center: middle }, none, none, none] }
+  urn_alone = Load.checked(garage_kiln(), pots, "cone 6", plan) else panic("the urn fits")
+  expect searched_from(urn_alone, 20_000).waiting().has(0)
+  expect searched_from(urn_alone, 20_000, min_fill: 49).waiting() == [1, 3]
+}
+
+test "a search from a load that reaches the minimum finds one that's no worse" (seed: u32) {
+  var rng = random.new(seed)
+  kiln = random_kiln(edit rng)
+  pots = random_pots(edit rng)
+  plan = searched(kiln, pots.map(pot => Pot { ..pot, promise: :no }), 1000).plan
+  start = Load.checked(kiln, pots, "cone 6", plan) else panic("promises can't break a rule")
+  found = searched_from(start, 3000, min_fill: percent_full(start))
+  expect percent_full(found) >= percent_full(start) and not is_better(start, found)
 }

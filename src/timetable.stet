@@ -4,8 +4,9 @@ import time { Date }
 import unicode
 import ./load { Load }
 import ./pots { Pot }
-import ./report { label, leftovers, old_plan_left_out, percent_full, plan_names }
+import ./report { label, leftovers, old_plan_left_out, plan_names }
 import ./schedule { Schedule, Terms }
+import ./score { percent_full }
 
 // The days of `count` firings, or none if the last would be after the year 9999.
 pub fn firing_days(first: Date, days_apart: u16, count: Size) -> List<Date>? {
