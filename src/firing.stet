@@ -3,11 +3,19 @@ import ./kiln { Kiln }
 import ./load { Load, Plan, Spot, keeps_rules }
 import ./old_module { OldModule }
 import ./pots { Pot, yes_rank }
-import ./score { fired_of_rank, is_better, is_level, is_no_worse, keeps_promises_as_well }
+import ./score {
+  MinFill, fired_of_rank, is_better, is_level, is_no_worse, is_too_small, keeps_promises_as_well,
+  unless_too_small,
+}
 import ./search { search }
 
-// `old_load` is none if the old module's plan breaks a rule.
-pub type Firing { pub readonly new_load: Load, pub readonly old_load: Load? }
+// `old_load` is none if the old module's plan breaks a rule. Either load is empty if it would have
+// been under `min_fill`.
+pub type Firing {
+  pub readonly new_load: Load,
+  pub readonly old_load: Load?,
+  pub readonly min_fill: MinFill,
+}
   claim if @old_load is some(old_load) {
     old_load.kiln == @new_load.kiln
       and old_load.pots == @new_load.pots
@@ -18,7 +26,13 @@ pub type Firing { pub readonly new_load: Load, pub readonly old_load: Load? }
 // The old module's objections to the new plan. Since a Load keeps the rules, the two checks differ.
 pub data Vetoed { problems: List<Text> }
 
-pub fn Firing.at(kiln: Kiln, pots: [Pot], temperature: Str, steps: Int) -> Firing {
+pub fn Firing.at(
+  kiln: Kiln,
+  pots: [Pot],
+  temperature: Str,
+  steps: Int,
+  min_fill: MinFill = 0,
+) -> Firing {
   claim if succeeds {
     result.new_load.kiln == kiln
       and result.new_load.pots == pots
@@ -35,14 +49,15 @@ pub fn Firing.at(kiln: Kiln, pots: [Pot], temperature: Str, steps: Int) -> Firin
   // Less urgent pots never cost more urgent ones a place. The second claim says that the first
   // one's measure is the very load that a list of just the urgent pots gets.
   claim if succeeds {
-    matches_urgent_alone(result.new_load, kiln, pots, temperature, steps)
+    matches_urgent_alone(result.new_load, kiln, pots, temperature, steps, min_fill)
   }
 
   claim if succeeds {
-    Firing.in_stages(kiln, pots, temperature, steps) returned result
+    last Stage.plan(kiln, pots, temperature, steps, min_fill) returned stage
+      and stage.firing == result
   }
 
-  firing = Firing.in_stages(kiln, pots, temperature, steps)
+  firing = Stage.plan(kiln, pots, temperature, steps, min_fill).firing
   problems = OldModule.check_clearances(kiln, kiln.post_circles(), pots, firing.new_load.plan)
   if not problems.is_empty() { fail Vetoed { problems } }
   firing
@@ -73,10 +88,11 @@ spec fn matches_urgent_alone(
   pots: [Pot],
   temperature: Str,
   steps: Int,
+  min_fill: MinFill,
 ) -> Bool {
   every pot in pots {
     if pot.is_promised() {
-      matches_alone(load, kiln, up_to(pots, pot.rank()), temperature, steps, pot.rank())
+      matches_alone(load, kiln, up_to(pots, pot.rank()), temperature, steps, min_fill, pot.rank())
     }
   }
 }
@@ -89,36 +105,45 @@ spec fn matches_alone(
   urgent: [Pot],
   temperature: Str,
   steps: Int,
+  min_fill: MinFill,
   last: Int,
 ) -> Bool {
-  any Firing.in_stages(asked_kiln, asked_pots, asked_temperature, asked_steps) returned alone {
+  any Stage.plan(
+    asked_kiln, asked_pots, asked_temperature, asked_steps, asked_fill,
+  ) returned alone {
     asked_kiln == kiln
       and asked_pots == urgent
       and asked_temperature == temperature
       and asked_steps == steps
-      and keeps_promises_as_well(load, alone.new_load, last)
+      and asked_fill == min_fill
+      and keeps_promises_as_well(load, alone.firing.new_load, last)
   }
 }
 
+// The firing for some of the pots. `unlimited` is the load that they'd get with no minimum. It's
+// kept even if it's too small, since less urgent pots may yet fill it.
+type Stage { firing: Firing, unlimited: Load }
+
 // All but the least urgent pots are planned first, just as if they were the whole list, and the
 // rest can then only add to that.
-fn Firing.in_stages(kiln: Kiln, pots: [Pot], temperature: Str, steps: Int) -> Firing {
+fn Stage.plan(kiln: Kiln, pots: [Pot], temperature: Str, steps: Int, min_fill: MinFill) -> Stage {
   claim if succeeds {
-    result.new_load.kiln == kiln
-      and result.new_load.pots == pots
-      and result.new_load.temperature == temperature
+    result.firing.new_load.kiln == kiln
+      and result.firing.new_load.pots == pots
+      and result.firing.new_load.temperature == temperature
   }
 
-  claim if succeeds { has_old_plan(result, kiln, pots, temperature) }
+  claim if succeeds { has_old_plan(result.firing, kiln, pots, temperature) }
   claim if succeeds {
     every pot in pots {
       if up_to(pots, pot.rank()) != pots {
         matches_alone(
-          result.new_load,
+          result.firing.new_load,
           kiln,
           up_to(pots, pot.rank()),
           temperature,
           steps,
+          min_fill,
           pot.rank(),
         )
       }
@@ -139,14 +164,17 @@ fn Firing.in_stages(kiln: Kiln, pots: [Pot], temperature: Str, steps: Int) -> Fi
   }
 
   if urgent.is_empty() {
-    return Firing.starting_from(Load.empty(kiln, pots, temperature), steps)
+    empty = Load.empty(kiln, pots, temperature)
+    return Firing.starting_from(empty, steps).held_to(min_fill, empty, steps)
   }
 
-  alone = Firing.in_stages(kiln, urgent, temperature, steps).new_load
-  start = among_all_pots(alone, pots, last)
-  firing = Firing.starting_from(start, effort(start, last, steps))
-  prove keeps_promises_as_well(firing.new_load, alone, yes_rank)
-  firing
+  alone = Stage.plan(kiln, urgent, temperature, steps, min_fill)
+  start = among_all_pots(alone.unlimited, pots, last)
+  urgent_load = among_all_pots(alone.firing.new_load, pots, last)
+  stage_steps = effort(start, last, steps)
+  stage = Firing.starting_from(start, stage_steps).held_to(min_fill, urgent_load, stage_steps)
+  prove keeps_promises_as_well(stage.firing.new_load, alone.firing.new_load, yes_rank)
+  stage
 }
 
 proof fn up_to_is_among_urgent(pots: [Pot], last: Int, rank: Int) {
@@ -176,11 +204,34 @@ fn Firing.starting_from(start: Load, steps: Int) -> Firing {
   old_plan = OldModule.tallest_first(kiln, kiln.post_circles(), pots, temperature)
   old_load = Load.checked(kiln, pots, temperature, old_plan)
 
-  var new_load = Load.checked(kiln, pots, temperature, search(start, steps))
-    else panic("the search only makes plans that keep the rules")
+  var new_load = searched(start, steps, min_fill: 0)
   if is_better(start, new_load) { new_load = start }
   if old_load is some(rival) and is_better(rival, new_load) { new_load = rival }
-  Firing { new_load, old_load }
+  Firing { new_load, old_load, min_fill: 0 }
+}
+
+fn searched(start: Load, steps: Int, min_fill: MinFill) -> Load {
+  Load.checked(start.kiln, start.pots, start.temperature, search(start, steps, min_fill))
+    else panic("the search only makes plans that keep the rules")
+}
+
+// Empties each load that's too small. That mustn't leave the new one worse than the old, or than
+// `urgent_load`, which the more urgent pots would get by themselves. If it would, the better of
+// those takes its place, with whatever the search can add.
+fn Firing.held_to(take self, min_fill: MinFill, urgent_load: Load, steps: Int) -> Stage {
+  var new_load = unless_too_small(@new_load, min_fill)
+  old_load = @old_load.map(load => unless_too_small(load, min_fill))
+  rival = if old_load is some(load) and is_better(load, urgent_load) { load } else { urgent_load }
+  if is_better(rival, new_load) {
+    found = searched(rival, steps, min_fill)
+    new_load = if is_better(found, rival) and not is_too_small(found, min_fill) {
+      found
+    } else {
+      rival
+    }
+  }
+
+  Stage { firing: Firing { new_load, old_load, min_fill }, unlimited: @new_load }
 }
 
 // Turns a load of just the pots ranked before `last` into one of all the pots, in which the others
@@ -222,8 +273,15 @@ proof fn place_among_urgent(pots: [Pot], last: Int, at: Int) {
   filter_join([pots[at]], pots[at + 1..], pot => pot.rank() < last)
 }
 
-// Fires whichever temperature makes the best load, and the first of them if there's a tie.
-pub fn Firing.best(kiln: Kiln, pots: [Pot], temperatures: [Text], steps: Int) -> Firing {
+// Fires whichever temperature makes the best load, and the first of them if there's a tie. One
+// whose load is too small has an empty one, which any other beats.
+pub fn Firing.best(
+  kiln: Kiln,
+  pots: [Pot],
+  temperatures: [Text],
+  steps: Int,
+  min_fill: MinFill = 0,
+) -> Firing {
   require not temperatures.is_empty()
   claim if succeeds {
     result.new_load.kiln == kiln
@@ -232,8 +290,8 @@ pub fn Firing.best(kiln: Kiln, pots: [Pot], temperatures: [Text], steps: Int) ->
   }
 
   // Each temperature is tried with all of the pots and the full effort, and none does better.
-  claim before Firing.at(asked_kiln, asked_pots, _, asked_steps) {
-    asked_kiln == kiln and asked_pots == pots and asked_steps == steps
+  claim before Firing.at(asked_kiln, asked_pots, _, asked_steps, asked_fill) {
+    asked_kiln == kiln and asked_pots == pots and asked_steps == steps and asked_fill == min_fill
   }
 
   claim if succeeds {
@@ -247,13 +305,13 @@ pub fn Firing.best(kiln: Kiln, pots: [Pot], temperatures: [Text], steps: Int) ->
   // Less urgent pots can't cost more urgent ones a place by changing the temperature either.
   claim if succeeds {
     every label in temperatures {
-      matches_urgent_alone(result.new_load, kiln, pots, label, steps)
+      matches_urgent_alone(result.new_load, kiln, pots, label, steps, min_fill)
     }
   }
 
-  var best = Firing.at(kiln, pots, temperatures[0], steps)
+  var best = Firing.at(kiln, pots, temperatures[0], steps, min_fill)
   for temperature in temperatures[1..] {
-    firing = Firing.at(kiln, pots, temperature, steps)
+    firing = Firing.at(kiln, pots, temperature, steps, min_fill)
     if is_better(firing.new_load, best.new_load) { best = firing }
   }
 

@@ -2,7 +2,7 @@ import random
 import ./geometry { middle }
 import ./kiln { PostStock }
 import ./pots { Promise, temperatures }
-import ./score { Score }
+import ./score { Score, percent_full }
 import ./samples { due, garage_kiln, garage_pots, pot, random_kiln, random_pots, with_dates }
 
 fn promised_in(load: Load) -> Int { Score.of(load).promised.values().sum() }
@@ -43,10 +43,16 @@ test "other pots never cost a promised pot its place, whichever plan wins" (seed
 }
 
 // How many pots of each promise are fired, if only the pots with those promises are listed.
-fn fired_of(promises: [Promise], kiln: Kiln, pots: [Pot], steps: Int) -> List<Int> {
+fn fired_of(
+  promises: [Promise],
+  kiln: Kiln,
+  pots: [Pot],
+  steps: Int,
+  min_fill: MinFill = 0,
+) -> List<Int> {
   listed = pots.filter(pot => promises.has(pot.promise))
   if listed.is_empty() { return List.filled(promises.size, 0) }
-  load = Firing.best(kiln, listed, temperatures(listed), steps).new_load
+  load = Firing.best(kiln, listed, temperatures(listed), steps, min_fill).new_load
   promises.map(promise => {
     listed.count(pot => pot.promise == promise)
       - load.waiting().count(i => listed[i].promise == promise)
@@ -136,4 +142,87 @@ test "an old plan that wins by breaking a rule is set aside" {
 test "the old clearance check can veto the new plan" {
   OldModule.check_clearances.answer_next(["pot is too close to a post"])
   expect Firing.at(garage_kiln(), [pot(100, 100)], "cone 6", 1000) fails Vetoed { .. }
+}
+
+fn in_garage(pots: [Pot], min_fill: MinFill) -> Firing {
+  Firing.best(garage_kiln(), pots, temperatures(pots), 1000, min_fill)
+}
+
+// These fill 19.47% and 19.65%.
+test "the minimum is for the percentage that's printed" {
+  (basin, tub) = (pot(400, 111, due("2027-02-01")), pot(400, 112))
+  expect in_garage([basin], 19).new_load.fired() == [basin]
+  expect in_garage([basin], 20).new_load.left() == [basin]
+  expect in_garage([basin], 20).old_load?.left() == [basin]
+  expect in_garage([tub], 20).new_load.fired() == [tub]
+  expect in_garage([tub], 21).new_load.left() == [tub]
+}
+
+test "a temperature whose load is too small is passed over for the best of the others" {
+  tile = Pot { ..pot(50, 10, :yes), temperature: "cone 04" }
+  jar = Pot { ..pot(300, 300, :yes), temperature: "cone 10" }
+  pots = [tile, tile, pot(400, 500), jar]
+  expect in_garage(pots, 0).new_load.fired() == [tile, tile]
+  expect in_garage(pots, 30).new_load.fired() == [jar]
+  expect in_garage(pots, 31).new_load.fired() == [pot(400, 500)]
+  expect in_garage(pots, 89).new_load.fired() == []
+}
+
+test "a promised pot is fired once other pots fill the kiln around it" {
+  pots = [pot(50, 10, due("2027-02-01")), pot(50, 10, :yes), pot(300, 300)]
+  expect in_garage(pots, 20).new_load.fired() == pots
+}
+
+test "the old plan's load is fired if it's big enough and the new one isn't" {
+  (dish, urn) = (pot(400, 50, :yes), pot(400, 400))
+  expect in_garage([dish, urn], 9).new_load.fired() == [dish]
+  firing = in_garage([dish, urn], 10)
+  expect firing.new_load.fired() == [urn] and firing.old_load == firing.new_load
+
+  jar = Pot { ..pot(300, 300), temperature: "cone 04" }
+  expect in_garage([jar, dish, urn], 10).new_load.fired() == [urn]
+}
+
+// The urn and the cup tie on the first date, and only the cup leaves room for the tile. The old
+// plan is no help, since it loads the tall stick first.
+test "a later pot can't hold back an earlier one by making its load too small" {
+  kiln = Kiln { ..garage_kiln(), shelves: 1 }
+  (sooner, later) = (due("2027-02-01"), each(due("2027-02-02"), :yes))
+  (urn, cup, tile) = (pot(300, 400, sooner), pot(150, 50, sooner), pot(150, 10, later))
+  (stick, bead) = (pot(150, 450), pot(20, 20))
+  pots = [urn, cup, tile, stick, bead]
+  expect Firing.at(kiln, pots, "cone 6", 5000).new_load.left() == [urn]
+  firing = Firing.at(kiln, pots, "cone 6", 5000, min_fill: 20)
+  expect firing.new_load.fired() == [urn, bead] and firing.old_load?.fired() == []
+}
+
+test "with a minimum too, less urgent pots never cost more urgent ones a place" (seed: u32) {
+  set_time_limit(120s)
+  var rng = random.new(seed)
+  kiln = random_kiln(edit rng)
+  pots = with_dates(random_pots(edit rng), edit rng)
+  (steps, min_fill) = (if rng.chance(0.5) { 0 } else { 3000 }, rng.between(1, 30))
+  promises: List<Promise> = List.filled_by(4, i => due("2027-02-0{i + 1}")) + [:yes, :no]
+  urgent = rng.between(1, 5)
+  expect fired_of(promises, kiln, pots, steps, min_fill)[..urgent]
+    >= fired_of(promises[..urgent], kiln, pots, steps, min_fill)[..]
+}
+
+test "a minimum holds back just the loads that are under it" (seed: u32) {
+  set_time_limit(120s)
+  var rng = random.new(seed)
+  kiln = random_kiln(edit rng)
+  pots = with_dates(random_pots(edit rng), edit rng)
+  free = Firing.at(kiln, pots, "cone 6", 1000)
+  min_fill = (percent_full(free.new_load) + rng.between(-3, 3)).clamp(1, 100)
+  held = Firing.at(kiln, pots, "cone 6", 1000, min_fill)
+  old_free = free.old_load else panic("the old plan is valid")
+  old_held = held.old_load else panic("the old plan is valid")
+
+  expect old_held.fired() == if percent_full(old_free) < min_fill { [] } else { old_free.fired() }
+  expect held.new_load.fired() == [] or percent_full(held.new_load) >= min_fill
+  expect not is_better(old_held, held.new_load)
+  if percent_full(free.new_load) >= min_fill {
+    expect held.new_load == free.new_load or is_better(held.new_load, free.new_load)
+  }
 }

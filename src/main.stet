@@ -141,7 +141,7 @@ fn withdraw(file: Path, failure: Failure) -> Failure {
 fn run(options: Options) {
   // The firing is planned for the two files. Unless the potter chose one temperature, it's the best
   // of all that the pots have.
-  claim before Firing.best(kiln, ready, temperatures, _) {
+  claim before Firing.best(kiln, ready, temperatures, _, _) {
     if options.first_day is none {
       Kiln.parse returned kiln
         and pots.parse returned ready

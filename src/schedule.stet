@@ -60,7 +60,7 @@ spec fn Schedule.follows(self, terms: Terms, pots: [Pot]) -> Bool {
 
 // It's the load that a single firing of its pots gets.
 spec fn is_single_firing(load: Load, terms: Terms, steps: Int) -> Bool {
-  any Firing.best(kiln, pots, labels, asked_steps) returned firing {
+  any Firing.best(kiln, pots, labels, asked_steps, _) returned firing {
     kiln == terms.kiln
       and pots == load.pots
       and labels == terms.temperatures_of(load.pots)

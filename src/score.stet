@@ -42,6 +42,17 @@ pub fn Score.percent_of(self, kiln: Kiln) -> Int {
 
 pub fn percent_full(load: Load) -> Int { Score.of(load).percent_of(load.kiln) }
 
+pub fn is_too_small(load: Load, min_fill: MinFill) -> Bool { percent_full(load) < min_fill }
+
+// A load that's too small counts as firing nothing.
+pub fn unless_too_small(take load: Load, min_fill: MinFill) -> Load {
+  if is_too_small(load, min_fill) {
+    Load.empty(load.kiln, load.pots, load.temperature)
+  } else {
+    load
+  }
+}
+
 // How many of the first `pot_count` pots have this rank and a spot.
 pub spec fn fired_of_rank(pots: [Pot], spots: [Spot?], rank: Int, pot_count: Int) -> Int {
   range_list(0, pot_count).count(i => spots[i] is not none and pots[i].rank() == rank)
