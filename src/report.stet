@@ -17,6 +17,12 @@ const legend = """
 
 pub const old_plan_left_out = "The old module's plan breaks a rule, so it isn't compared.\n"
 
+// Why a pot waits, if it would fit and its temperature isn't the reason.
+pub table Obstacle | words: Str {
+  no_room          | "no room"
+  load_too_small   | "load too small"
+}
+
 pub fn report(firing: Firing) -> Text {
   load = firing.new_load
   var sections: List<Text> = ["{headline(load)}\n"]
@@ -32,7 +38,7 @@ pub fn report(firing: Firing) -> Text {
   }
 
   sections.push(totals(loads))
-  sections.push(leftovers(load.kiln, load.temperature, loads.map(each => each.left())))
+  sections.push(leftovers(load.kiln, load.temperature, :no_room, loads.map(each => each.left())))
   sections.join("\n")
 }
 
@@ -106,7 +112,7 @@ pub fn plan_names(count: Size) -> List<Text> {
 
 // `lefts` is what each plan leaves, and `temperature` the only one that's fired, if there is one.
 // Pots from one row of the list are alike, so they're counted together.
-pub fn leftovers(kiln: Kiln, temperature: Text?, lefts: [List<Pot>]) -> Text {
+pub fn leftovers(kiln: Kiln, temperature: Text?, obstacle: Obstacle, lefts: [List<Pot>]) -> Text {
   var counts = Map<Pot, List<Int>>()
   for column, left in lefts {
     for pot in left {
@@ -119,18 +125,18 @@ pub fn leftovers(kiln: Kiln, temperature: Text?, lefts: [List<Pot>]) -> Text {
   var rows: List<List<Text>> = [["No.", "Pot", "Why"] + plan_names(lefts.size)]
   for entry in counts.entry_list().sorted_by(entry => entry.key.number) {
     pot = entry.key
-    why = why_waiting(kiln, temperature, pot)
+    why = why_waiting(kiln, temperature, obstacle, pot)
     rows.push(["{pot.number}", label(pot), why] + entry.value.map(count => "{count}"))
   }
 
   "Left for next time\n" + unicode.format_table(rows, [:right, :left, :left, :right, :right])
 }
 
-fn why_waiting(kiln: Kiln, temperature: Text?, pot: Pot) -> Text {
+fn why_waiting(kiln: Kiln, temperature: Text?, obstacle: Obstacle, pot: Pot) -> Text {
   match kiln.misfit(pot) {
     some(:too_wide) => "wider than a shelf"
     some(:too_tall) => "too tall for the kiln"
     none if temperature is some(fired) and pot.temperature != fired => "fires at {pot.temperature}"
-    none => "no room"
+    none => obstacle.words
   }
 }

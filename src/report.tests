@@ -136,7 +136,9 @@ test "the comparison gives each plan's own totals and waiting pots" (seed: u32) 
   for pot in rows {
     counts = [new_load, old_load].map(load => "{load.count_waiting(other => other == pot)}")
     if counts != ["0", "0"] {
-      leftovers.push(["{pot.number}", name_on_page(pot), why_waiting(kiln, "cone 6", pot)] + counts)
+      leftovers.push(
+        ["{pot.number}", name_on_page(pot), why_waiting(kiln, "cone 6", :no_room, pot)] + counts
+      )
     }
   }
 

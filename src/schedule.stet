@@ -4,7 +4,7 @@ import ./kiln { Kiln }
 import ./load { Load }
 import ./old_module { OldModule }
 import ./pots { Pot, temperatures }
-import ./score { is_better }
+import ./score { MinFill, is_better, is_too_small }
 
 pub type Schedule {
   pub readonly pots: List<Pot>,
@@ -24,7 +24,7 @@ pub type Schedule {
   }
 
 // `temperature` is the one that the potter chose for every firing, if any.
-pub data Terms { kiln: Kiln, temperature: Text?, most_firings: Size }
+pub data Terms { kiln: Kiln, temperature: Text?, most_firings: Size, min_fill: MinFill = 0 }
 
 fn Terms.temperatures_of(self, pots: [Pot]) -> List<Text> {
   claim if @temperature is some(chosen) {
@@ -60,11 +60,12 @@ spec fn Schedule.follows(self, terms: Terms, pots: [Pot]) -> Bool {
 
 // It's the load that a single firing of its pots gets.
 spec fn is_single_firing(load: Load, terms: Terms, steps: Int) -> Bool {
-  any Firing.best(kiln, pots, labels, asked_steps, _) returned firing {
+  any Firing.best(kiln, pots, labels, asked_steps, min_fill) returned firing {
     kiln == terms.kiln
       and pots == load.pots
       and labels == terms.temperatures_of(load.pots)
       and asked_steps == steps
+      and min_fill == terms.min_fill
       and firing.new_load == load
   }
 }
@@ -79,7 +80,7 @@ pub fn Schedule.new_plan(terms: Terms, pots: [Pot], steps: Int) -> Schedule {
   while schedule.loads.size < terms.most_firings {
     labels = terms.temperatures_of(schedule.left)
     if labels.is_empty() { break }
-    load = Firing.best(terms.kiln, schedule.left, labels, steps).new_load
+    load = Firing.best(terms.kiln, schedule.left, labels, steps, terms.min_fill).new_load
     if load.fired().is_empty() { break }
     schedule.add(load)
   }
@@ -95,7 +96,7 @@ pub fn Schedule.old_plan(terms: Terms, pots: [Pot]) -> Schedule? {
   while schedule.loads.size < terms.most_firings {
     labels = terms.temperatures_of(schedule.left)
     if labels.is_empty() { break }
-    load = try best_old_load(terms.kiln, schedule.left, labels)
+    load = try best_old_load(terms.kiln, schedule.left, labels, terms.min_fill)
     if load.fired().is_empty() { break }
     schedule.add(load)
   }
@@ -103,8 +104,9 @@ pub fn Schedule.old_plan(terms: Terms, pots: [Pot]) -> Schedule? {
   schedule
 }
 
-// As with the new plan, a tie goes to the first temperature.
-fn best_old_load(kiln: Kiln, pots: [Pot], labels: [Text]) -> Load? {
+// As with the new plan, a tie goes to the first temperature, and the load is empty if all are too
+// small.
+fn best_old_load(kiln: Kiln, pots: [Pot], labels: [Text], min_fill: MinFill) -> Load? {
   require not labels.is_empty()
   claim if succeeds and result is some(load) {
     load.kiln == kiln and load.pots == pots and labels.has(load.temperature)
@@ -114,7 +116,7 @@ fn best_old_load(kiln: Kiln, pots: [Pot], labels: [Text]) -> Load? {
   for label in labels {
     plan = OldModule.tallest_first(kiln, kiln.post_circles(), pots, label)
     load = try Load.checked(kiln, pots, label, plan)
-    if is_better(load, best) { best = load }
+    if is_better(load, best) and not is_too_small(load, min_fill) { best = load }
   }
 
   best

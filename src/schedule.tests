@@ -2,6 +2,7 @@ import random
 import ./load { Plan }
 import ./rest { rest_list }
 import ./samples { due, garage_kiln, pot, random_kiln, random_pots, with_dates }
+import ./score { percent_full }
 
 fn garage(temperature: Text? = none, most_firings: Size = 20) -> Terms {
   Terms { kiln: garage_kiln(), temperature, most_firings }
@@ -92,11 +93,8 @@ test "every pot is fired once or left once, and is left only for a reason" (seed
 // A rest list numbers its rows afresh.
 fn unnumbered(pots: [Pot]) -> List<Pot> { pots.map(pot => Pot { ..pot, number: 0 }) }
 
-test "each firing is the very load that the last one's rest list gets" (seed: u32) {
-  set_time_limit(120s)
-  var rng = random.new(seed)
-  terms = random_terms(edit rng)
-  var list = random_list(edit rng)
+fn expect_rest_lists_to_give_the_schedule(terms: Terms, first_list: Str) {
+  var list = Text(first_list)
   schedule = Schedule.new_plan(terms, pots.parse(list), 1000)
   for load in schedule.loads {
     ready = pots.parse(list)
@@ -106,11 +104,51 @@ test "each firing is the very load that the last one's rest list gets" (seed: u3
       temperatures(ready)
     }
 
-    alone = Firing.best(terms.kiln, ready, labels, 1000).new_load
+    alone = Firing.best(terms.kiln, ready, labels, 1000, terms.min_fill).new_load
     expect unnumbered(alone.pots) == unnumbered(load.pots)
     expect alone.temperature == load.temperature and alone.plan == load.plan
     list = rest_list(list, alone.left())
   }
 
   expect unnumbered(pots.parse(list)) == unnumbered(schedule.left)
+}
+
+test "each firing is the very load that the last one's rest list gets" (seed: u32) {
+  set_time_limit(120s)
+  var rng = random.new(seed)
+  terms = random_terms(edit rng)
+  expect_rest_lists_to_give_the_schedule(terms, random_list(edit rng))
+}
+
+test "with a minimum too, each firing is what the last one's rest list gets" (seed: u32) {
+  set_time_limit(120s)
+  var rng = random.new(seed)
+  terms = Terms { ..random_terms(edit rng), min_fill: rng.between(1, 15) }
+  expect_rest_lists_to_give_the_schedule(terms, random_list(edit rng))
+}
+
+test "both plans pass over a load that's too small, and end when all are" {
+  (urn, cup) = (pot(400, 545), pot(50, 50))
+  tile = Pot { ..pot(50, 10, due("2027-02-01")), temperature: "cone 04" }
+  for schedule in both_plans(Terms { ..garage(), min_fill: 20 }, [tile, urn, cup, urn]) {
+    expect schedule.fired() == [[urn], [urn]] and schedule.left == [tile, cup]
+  }
+}
+
+test "neither plan fires a load under the minimum, or loses a pot that's held back" (seed: u32) {
+  set_time_limit(120s)
+  var rng = random.new(seed)
+  terms = Terms { ..random_terms(edit rng), min_fill: rng.between(1, 15) }
+  pots = pots.parse(random_list(edit rng))
+  plans = both_plans(terms, pots)
+  for schedule in plans {
+    expect schedule.loads.all(load => percent_full(load) >= terms.min_fill)
+    accounted = schedule.fired().flat_map(fired => fired) + schedule.left
+    expect accounted.sorted_by(pot => pot.number) == pots
+  }
+
+  // Their first firings are for the same pots.
+  if plans[1].loads.first() is some(old_load) {
+    expect plans[0].loads.first() is some(new_load) and not is_better(old_load, new_load)
+  }
 }

@@ -4,7 +4,7 @@ import time { Date }
 import unicode
 import ./load { Load }
 import ./pots { Pot }
-import ./report { label, leftovers, old_plan_left_out, plan_names }
+import ./report { Obstacle, label, leftovers, old_plan_left_out, plan_names }
 import ./schedule { Schedule, Terms }
 import ./score { percent_full }
 
@@ -27,7 +27,10 @@ pub fn timetable(terms: Terms, plans: [Schedule], days: [Date]) -> Text {
   for i, load in plans[0].loads { sections.push(firing_section(i + 1, days[i], load)) }
   if plans.size == 1 { sections.push(old_plan_left_out) }
   sections.push(totals(plans, days))
-  sections.push(leftovers(terms.kiln, terms.temperature, plans.map(plan => plan.left)))
+
+  is_held_back = terms.min_fill > 0 and plans[0].loads.size < terms.most_firings
+  obstacle: Obstacle = if is_held_back { :load_too_small } else { :no_room }
+  sections.push(leftovers(terms.kiln, terms.temperature, obstacle, plans.map(plan => plan.left)))
   sections.join("\n")
 }
 

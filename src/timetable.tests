@@ -55,3 +55,21 @@ test "a name or a temperature can't add a firing to the schedule" {
   text = printed([Pot { ..pot(50, 50), name: forged, temperature: forged }], "2027-02-01")
   expect not text.contains("\nFiring 2") and not text.contains("\u{202e}")
 }
+
+fn last_line(pots: [Pot], most_firings: Size, min_fill: Int) -> Text {
+  terms = Terms { kiln: garage_kiln(), temperature: none, most_firings, min_fill }
+  old_plan = Schedule.old_plan(terms, pots) else panic("the old plans are valid")
+  days = firing_days(date("2027-02-01"), 7, most_firings) else panic("those days exist")
+  text = timetable(terms, [Schedule.new_plan(terms, pots, 20_000), old_plan], days)
+  text.lines().last() else panic("a schedule has lines")
+}
+
+test "a load is said to be too small only with a minimum, and firings to spare" {
+  pots = [pot(400, 545), pot(50, 50)]
+  expect last_line(pots, most_firings: 2, min_fill: 20).contains("  load too small  ")
+  expect last_line(pots, most_firings: 1, min_fill: 20).contains("  no room  ")
+
+  // The new plan takes these in four firings, and the old one still has some left after five.
+  vases = List.filled(12, pot(179, 500))
+  expect last_line(vases, most_firings: 5, min_fill: 0).contains("  no room  ")
+}
