@@ -1,5 +1,5 @@
-// shelves KILN POTS [--temperature LABEL] [--rest FILE]
-// shelves KILN POTS [--temperature LABEL] --from DATE [--every DAYS] [--firings N]
+// shelves KILN POTS [-t LABEL] [--min-fill PERCENT] [--rest FILE]
+// shelves KILN POTS [-t LABEL] [--min-fill PERCENT] --from DATE [--every DAYS] [--firings N]
 //
 // Plans the next firing, or every firing, and compares that with the old module's plan.
 import cli
@@ -17,12 +17,14 @@ import ./timetable { firing_days, timetable }
 
 type DaysApart = u16 where 1 <= it <= 365
 type FiringCount = Int where 1 <= it <= 100
+type Percent = Int where 1 <= it <= 100
 
 // Chooses shelf heights and pot positions for a round kiln.
 data Options {
   kiln: cli.File,              // the kiln, its shelves and its posts, as JSON
   pots: cli.File,              // the pots that are ready, as CSV
   temperature: Text?,          // fire at this one, and not whichever makes the best load
+  min_fill: Percent?,          // don't fire a load that fills less of the kiln than this
   rest: cli.File?,             // write the waiting pots to this new file, as next time's list
   first_day: RealDate?,        // print a schedule of firings from this day, such as 2027-02-14
   days_apart: DaysApart?,      // the days between firings, 7 if not given
@@ -36,6 +38,7 @@ Options is cli.Cli {
   kiln as "KILN",
   pots as "POTS",
   temperature as "-t --temperature LABEL",
+  min_fill as "--min-fill PERCENT",
   rest as "--rest FILE",
   first_day as "--from DATE",
   days_apart as "--every DAYS",
@@ -141,10 +144,11 @@ fn withdraw(file: Path, failure: Failure) -> Failure {
 fn run(options: Options) {
   // The firing is planned for the two files. Unless the potter chose one temperature, it's the best
   // of all that the pots have.
-  claim before Firing.best(kiln, ready, temperatures, _, _) {
+  claim before Firing.best(kiln, ready, temperatures, _, min_fill) {
     if options.first_day is none {
       Kiln.parse returned kiln
         and pots.parse returned ready
+        and min_fill == (options.min_fill else 0)
         and if options.temperature is some(asked) {
           temperatures == [pots.temperature_key(asked)]
         } else {
@@ -155,7 +159,9 @@ fn run(options: Options) {
 
   // What's printed is the report of the firing that was chosen, whole, and nothing else.
   claim if succeeds and options.first_day is none {
-    last Firing.best returned chosen and io.printed() == report(chosen)
+    last Firing.best returned chosen
+      and io.printed()
+        == report(chosen, options.temperature.map(asked => pots.temperature_key(asked)))
   }
 
   // A schedule is planned for the two files and the options, and is all that's printed.
@@ -164,6 +170,7 @@ fn run(options: Options) {
       and pots.parse returned ready
       and terms.temperature == options.temperature.map(asked => pots.temperature_key(asked))
       and terms.most_firings == (options.most_firings else 20)
+      and terms.min_fill == (options.min_fill else 0)
       and options.first_day == first_day
       and days_apart == (options.days_apart else 7)
   }
@@ -196,9 +203,10 @@ fn run(options: Options) {
   }
 
   temperatures = temperatures_to_try(ready, options.temperature)
+  temperature = options.temperature.map(asked => pots.temperature_key(asked))
+  min_fill = options.min_fill else 0
   if options.first_day is some(first_day) {
-    temperature = options.temperature.map(asked => pots.temperature_key(asked))
-    terms = Terms { kiln, temperature, most_firings: options.most_firings else 20 }
+    terms = Terms { kiln, temperature, most_firings: options.most_firings else 20, min_fill }
     return print(schedule_text(terms, ready, first_day, options.days_apart else 7))
   }
 
@@ -207,11 +215,12 @@ fn run(options: Options) {
     fail rest_exists(file.path())
   }
 
-  firing = planned(() => Firing.best(kiln, ready, temperatures, search.default_steps))
+  firing = planned(() => Firing.best(kiln, ready, temperatures, search.default_steps, min_fill))
+  page = report(firing, temperature)
   if options.rest is some(file) {
-    save_and_print(file.path(), rest_list(list, firing.new_load.left()), report(firing))
+    save_and_print(file.path(), rest_list(list, firing.new_load.left()), page)
   } else {
-    print(report(firing))
+    print(page)
   }
 }
 

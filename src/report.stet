@@ -23,9 +23,17 @@ pub table Obstacle | words: Str {
   load_too_small   | "load too small"
 }
 
-pub fn report(firing: Firing) -> Text {
+// `asked` is the temperature that the potter chose, if any.
+pub fn report(firing: Firing, asked: Text? = none) -> Text {
   load = firing.new_load
-  var sections: List<Text> = ["{headline(load)}\n"]
+  is_held = is_held_back(firing, asked)
+  first_line = if is_held {
+    "Don't fire yet: no load fills {firing.min_fill}% of the kiln."
+  } else {
+    headline(load)
+  }
+
+  var sections: List<Text> = ["{first_line}\n"]
   if load.shelves_used() > 0 { sections.push("{legend}\n") }
   if load.shelves_used() > 1 { sections.push(post_section(load.kiln)) }
   for shelf in 0..load.shelves_used() { sections.push(shelf_section(load, shelf)) }
@@ -38,8 +46,24 @@ pub fn report(firing: Firing) -> Text {
   }
 
   sections.push(totals(loads))
-  sections.push(leftovers(load.kiln, load.temperature, :no_room, loads.map(each => each.left())))
+  lefts = loads.map(each => each.left())
+  sections.push(
+    if is_held {
+      leftovers(load.kiln, asked, :load_too_small, lefts)
+    } else {
+      leftovers(load.kiln, load.temperature, :no_room, lefts)
+    }
+  )
+
   sections.join("\n")
+}
+
+// Nothing is fired, although there's a pot that would fit.
+fn is_held_back(firing: Firing, asked: Text?) -> Bool {
+  load = firing.new_load
+  firing.min_fill > 0 and load.shelves_used() == 0 and load.pots.any(pot => {
+    load.kiln.misfit(pot) is none and (asked is none or asked == pot.temperature)
+  })
 }
 
 fn headline(load: Load) -> Text {
