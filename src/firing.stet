@@ -4,8 +4,8 @@ import ./load { Load, Plan, Spot, keeps_rules }
 import ./old_module { OldModule }
 import ./pots { Pot, yes_rank }
 import ./score {
-  MinFill, fired_of_rank, is_better, is_level, is_no_worse, is_too_small, keeps_promises_as_well,
-  unless_too_small,
+  MinFill, bulk_fired, fired_of_rank, fires_nothing, is_big_enough, keeps_minimum, reaches,
+  is_better, is_level, is_no_worse, is_too_small, keeps_promises_as_well, unless_too_small,
 }
 import ./search { search }
 
@@ -16,11 +16,13 @@ pub type Firing {
   pub readonly old_load: Load?,
   pub readonly min_fill: MinFill,
 }
+  claim keeps_minimum(@new_load, @min_fill)
   claim if @old_load is some(old_load) {
     old_load.kiln == @new_load.kiln
       and old_load.pots == @new_load.pots
       and old_load.temperature == @new_load.temperature
       and is_no_worse(@new_load, old_load)
+      and keeps_minimum(old_load, @min_fill)
   }
 
 // The old module's objections to the new plan. Since a Load keeps the rules, the two checks differ.
@@ -37,6 +39,7 @@ pub fn Firing.at(
     result.new_load.kiln == kiln
       and result.new_load.pots == pots
       and result.new_load.temperature == temperature
+      and result.min_fill == min_fill
   }
 
   // The old check passed this plan, and was told of the real kiln, posts and pots.
@@ -53,8 +56,16 @@ pub fn Firing.at(
   }
 
   claim if succeeds {
-    last Stage.plan(kiln, pots, temperature, steps, min_fill) returned stage
-      and stage.firing == result
+    any Stage.plan(
+      asked_kiln, asked_pots, asked_temperature, asked_steps, asked_fill,
+    ) returned stage {
+      asked_kiln == kiln
+        and asked_pots == pots
+        and asked_temperature == temperature
+        and asked_steps == steps
+        and asked_fill == min_fill
+        and stage.firing == result
+    }
   }
 
   firing = Stage.plan(kiln, pots, temperature, steps, min_fill).firing
@@ -64,6 +75,7 @@ pub fn Firing.at(
 }
 
 // The old load is the old module's plan for these pots, and is left out only if it breaks a rule.
+// It's emptied only if it's too small.
 spec fn has_old_plan(firing: Firing, kiln: Kiln, pots: [Pot], temperature: Str) -> Bool {
   any OldModule.tallest_first(
     asked_kiln, asked_posts, asked_pots, asked_temperature,
@@ -73,7 +85,12 @@ spec fn has_old_plan(firing: Firing, kiln: Kiln, pots: [Pot], temperature: Str) 
       and asked_pots == pots
       and asked_temperature == temperature
       and if firing.old_load is some(old_load) {
-        old_load.plan == plan
+        keeps_rules(kiln, pots, temperature, plan)
+          and if reaches(kiln, pots, plan, firing.min_fill) {
+            old_load.plan == plan
+          } else {
+            fires_nothing(old_load)
+          }
       } else {
         not keeps_rules(kiln, pots, temperature, plan)
       }
@@ -123,6 +140,12 @@ spec fn matches_alone(
 // The firing for some of the pots. `unlimited` is the load that they'd get with no minimum. It's
 // kept even if it's too small, since less urgent pots may yet fill it.
 type Stage { firing: Firing, unlimited: Load }
+  claim @unlimited.kiln == @firing.new_load.kiln
+    and @unlimited.pots == @firing.new_load.pots
+    and @unlimited.temperature == @firing.new_load.temperature
+
+  // A load that's big enough is never held back.
+  claim if is_big_enough(@unlimited, @firing.min_fill) { is_no_worse(@firing.new_load, @unlimited) }
 
 // All but the least urgent pots are planned first, just as if they were the whole list, and the
 // rest can then only add to that.
@@ -131,6 +154,7 @@ fn Stage.plan(kiln: Kiln, pots: [Pot], temperature: Str, steps: Int, min_fill: M
     result.firing.new_load.kiln == kiln
       and result.firing.new_load.pots == pots
       and result.firing.new_load.temperature == temperature
+      and result.firing.min_fill == min_fill
   }
 
   claim if succeeds { has_old_plan(result.firing, kiln, pots, temperature) }
@@ -171,6 +195,7 @@ fn Stage.plan(kiln: Kiln, pots: [Pot], temperature: Str, steps: Int, min_fill: M
   alone = Stage.plan(kiln, urgent, temperature, steps, min_fill)
   start = among_all_pots(alone.unlimited, pots, last)
   urgent_load = among_all_pots(alone.firing.new_load, pots, last)
+  prove is_big_enough(urgent_load, min_fill) == is_big_enough(alone.firing.new_load, min_fill)
   stage_steps = effort(start, last, steps)
   stage = Firing.starting_from(start, stage_steps).held_to(min_fill, urgent_load, stage_steps)
   prove keeps_promises_as_well(stage.firing.new_load, alone.firing.new_load, yes_rank)
@@ -218,7 +243,15 @@ fn searched(start: Load, steps: Int, min_fill: MinFill) -> Load {
 // Empties each load that's too small. That mustn't leave the new one worse than the old, or than
 // `urgent_load`, which the more urgent pots would get by themselves. If it would, the better of
 // those takes its place, with whatever the search can add.
-fn Firing.held_to(take self, min_fill: MinFill, urgent_load: Load, steps: Int) -> Stage {
+fn Firing.held_to(self, min_fill: MinFill, urgent_load: Load, steps: Int) -> Stage {
+  proved require urgent_load.kiln == @new_load.kiln
+    and urgent_load.pots == @new_load.pots
+    and urgent_load.temperature == @new_load.temperature
+    and keeps_minimum(urgent_load, min_fill)
+  claim result.unlimited == @new_load and result.firing.min_fill == min_fill
+  claim is_no_worse(result.firing.new_load, urgent_load)
+  claim result.firing.old_load == @old_load.map(load => unless_too_small(load, min_fill))
+
   var new_load = unless_too_small(@new_load, min_fill)
   old_load = @old_load.map(load => unless_too_small(load, min_fill))
   rival = if old_load is some(load) and is_better(load, urgent_load) { load } else { urgent_load }
@@ -242,6 +275,9 @@ fn among_all_pots(alone: Load, pots: [Pot], last: Int) -> Load {
     and result.pots == pots
     and result.temperature == alone.temperature
   claim is_level(result, alone, yes_rank)
+  claim bulk_fired(pots, result.plan.spots, pots.size)
+    == bulk_fired(alone.pots, alone.plan.spots, alone.pots.size)
+  claim if fires_nothing(alone) { fires_nothing(result) }
 
   var spots = List<Spot?>(), next = 0
   for at, pot in pots {
@@ -250,6 +286,8 @@ fn among_all_pots(alone: Load, pots: [Pot], last: Int) -> Load {
       fired_of_rank(pots, spots, rank, at)
         == fired_of_rank(alone.pots, alone.plan.spots, rank, next)
     }
+
+    invariant bulk_fired(pots, spots, at) == bulk_fired(alone.pots, alone.plan.spots, next)
 
     if pot.rank() < last {
       proof place_among_urgent(pots, last, at)
@@ -287,6 +325,7 @@ pub fn Firing.best(
     result.new_load.kiln == kiln
       and result.new_load.pots == pots
       and temperatures.has(result.new_load.temperature)
+      and result.min_fill == min_fill
   }
 
   // Each temperature is tried with all of the pots and the full effort, and none does better.

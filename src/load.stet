@@ -227,6 +227,7 @@ pub fn Load.left(self) -> List<Pot> { @select(is_fired: false) }
 
 fn Load.select(self, is_fired: Bool) -> List<Pot> {
   claim every pot: Pot { result.count_of(pot) == @copies(pot, is_fired, @pots.size) }
+  claim result.is_empty() == every spot in @plan.spots { (spot is not none) != is_fired }
 
   var found = List<Pot>()
   for at, place in @plan.spots {

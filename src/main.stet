@@ -12,6 +12,7 @@ import ./pots { Pot, RealDate }
 import ./report { report }
 import ./rest { rest_list }
 import ./schedule { Schedule, Terms }
+import ./score { keeps_minimum }
 import ./search
 import ./timetable { firing_days, timetable }
 
@@ -162,6 +163,11 @@ fn run(options: Options) {
     last Firing.best returned chosen
       and io.printed()
         == report(chosen, options.temperature.map(asked => pots.temperature_key(asked)))
+  }
+
+  // The load on the page, and so the one that the rest list is for, keeps the potter's minimum.
+  claim before report(shown, _) {
+    if options.min_fill is some(least) { keeps_minimum(shown.new_load, least) }
   }
 
   // A schedule is planned for the two files and the options, and is all that's printed.

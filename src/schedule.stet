@@ -4,7 +4,7 @@ import ./kiln { Kiln }
 import ./load { Load }
 import ./old_module { OldModule }
 import ./pots { Pot, temperatures }
-import ./score { MinFill, is_better, is_too_small }
+import ./score { MinFill, is_better, is_big_enough, is_too_small, keeps_minimum }
 
 pub type Schedule {
   pub readonly pots: List<Pot>,
@@ -54,7 +54,9 @@ fn Schedule.add(edit self, load: Load) {
 
 spec fn Schedule.follows(self, terms: Terms, pots: [Pot]) -> Bool {
   @pots == pots and @loads.size <= terms.most_firings and every load in @loads {
-    load.kiln == terms.kiln and (terms.temperature is none or terms.temperature == load.temperature)
+    load.kiln == terms.kiln
+      and (terms.temperature is none or terms.temperature == load.temperature)
+      and is_big_enough(load, terms.min_fill)
   }
 }
 
@@ -109,7 +111,10 @@ pub fn Schedule.old_plan(terms: Terms, pots: [Pot]) -> Schedule? {
 fn best_old_load(kiln: Kiln, pots: [Pot], labels: [Text], min_fill: MinFill) -> Load? {
   require not labels.is_empty()
   claim if succeeds and result is some(load) {
-    load.kiln == kiln and load.pots == pots and labels.has(load.temperature)
+    load.kiln == kiln
+      and load.pots == pots
+      and labels.has(load.temperature)
+      and keeps_minimum(load, min_fill)
   }
 
   var best = Load.empty(kiln, pots, labels[0])

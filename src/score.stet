@@ -1,6 +1,6 @@
 // What makes one load better than another, and how full it is.
 import ./kiln { Kiln }
-import ./load { Load, Spot }
+import ./load { Load, Plan, Spot }
 import ./pots { Pot, yes_rank }
 
 // `promised` counts the promised pots of each rank.
@@ -40,17 +40,47 @@ pub fn Score.percent_of(self, kiln: Kiln) -> Int {
   (100 * @bulk + space / 2) / space
 }
 
-pub fn percent_full(load: Load) -> Int { Score.of(load).percent_of(load.kiln) }
+pub fn percent_full(load: Load) -> Int {
+  claim every percent: Int {
+    (result >= percent) == reaches(load.kiln, load.pots, load.plan, percent)
+  }
 
-pub fn is_too_small(load: Load, min_fill: MinFill) -> Bool { percent_full(load) < min_fill }
+  Score.of(load).percent_of(load.kiln)
+}
+
+// The pots with a spot fill at least `percent` of the kiln, less the half that's rounded up.
+pub spec fn reaches(kiln: Kiln, pots: [Pot], plan: Plan, percent: Int) -> Bool {
+  200 * bulk_fired(pots, plan.spots, pots.size)
+    >= (2 * percent - 1) * (kiln.shelf_diameter * kiln.shelf_diameter * kiln.height)
+}
+
+pub spec fn is_big_enough(load: Load, min_fill: Int) -> Bool {
+  reaches(load.kiln, load.pots, load.plan, min_fill)
+}
+
+pub spec fn fires_nothing(load: Load) -> Bool {
+  every spot in load.plan.spots { spot is none }
+}
+
+pub spec fn keeps_minimum(load: Load, min_fill: Int) -> Bool {
+  fires_nothing(load) or is_big_enough(load, min_fill)
+}
+
+pub fn is_too_small(load: Load, min_fill: MinFill) -> Bool {
+  claim result == not is_big_enough(load, min_fill)
+
+  percent_full(load) < min_fill
+}
 
 // A load that's too small counts as firing nothing.
-pub fn unless_too_small(take load: Load, min_fill: MinFill) -> Load {
-  if is_too_small(load, min_fill) {
-    Load.empty(load.kiln, load.pots, load.temperature)
-  } else {
-    load
-  }
+pub fn unless_too_small(load: Load, min_fill: MinFill) -> Load {
+  claim result.kiln == load.kiln
+    and result.pots == load.pots
+    and result.temperature == load.temperature
+  claim if is_big_enough(load, min_fill) { result == load } else { fires_nothing(result) }
+
+  if not is_too_small(load, min_fill) { return load }
+  Load.empty(load.kiln, load.pots, load.temperature)
 }
 
 // How many of the first `pot_count` pots have this rank and a spot.
@@ -58,10 +88,10 @@ pub spec fn fired_of_rank(pots: [Pot], spots: [Spot?], rank: Int, pot_count: Int
   range_list(0, pot_count).count(i => spots[i] is not none and pots[i].rank() == rank)
 }
 
-spec fn bulk_fired(load: Load, pot_count: Int) -> Int {
+pub spec fn bulk_fired(pots: [Pot], spots: [Spot?], pot_count: Int) -> Int {
   range_list(0, pot_count).sum(i => {
-    pot = load.pots[i]
-    if load.plan.spots[i] is none { 0 } else { pot.diameter * pot.diameter * pot.height }
+    pot = pots[i]
+    if spots[i] is none { 0 } else { pot.diameter * pot.diameter * pot.height }
   })
 }
 
@@ -91,7 +121,7 @@ pub spec fn keeps_promises_as_well(load: Load, rival: Load, last: Int) -> Bool {
 }
 
 spec fn fullness(load: Load) -> (Int, Int) {
-  (bulk_fired(load, load.pots.size), pots_fired(load, load.pots.size))
+  (bulk_fired(load.pots, load.plan.spots, load.pots.size), pots_fired(load, load.pots.size))
 }
 
 // Promised pots count first, date by date, then bulk, and then the number of pots.
@@ -105,7 +135,7 @@ pub fn Score.of(load: Load) -> Score {
     result.kept(rank) == if 0 <= rank <= yes_rank { kept(load, rank) } else { 0 }
   }
 
-  claim result.bulk == bulk_fired(load, load.pots.size)
+  claim result.bulk == bulk_fired(load.pots, load.plan.spots, load.pots.size)
   claim result.pots == pots_fired(load, load.pots.size)
 
   var score = Score {}
@@ -119,7 +149,8 @@ pub fn Score.of(load: Load) -> Score {
         }
     }
 
-    invariant score.bulk == bulk_fired(load, i) and score.pots == pots_fired(load, i)
+    invariant score.bulk == bulk_fired(load.pots, load.plan.spots, i)
+      and score.pots == pots_fired(load, i)
 
     if load.plan.spots[i] is not none { score.add(pot) }
   }
