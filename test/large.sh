@@ -29,6 +29,12 @@ expect_every_pot() {
 } > studio.csv
 expect_every_pot "$kiln" studio.csv 20000
 
+# No load of them fills the whole kiln, so they all wait.
+"$PROGRAM" "$kiln" studio.csv --min-fill 100 --rest held.csv > out
+grep -q "^Don't fire yet: no load fills 100% of the kiln" out
+[ "$(grep -c ' load too small  *1  *1$' out)" = 20000 ]
+cmp studio.csv held.csv
+
 printf '%s\n' $header bead,9,10,cone6,,1000 bead,12,10,cone6,,1000 > beads.csv
 expect_every_pot "$kiln" beads.csv 2000
 grep -q '^Shelves  *4 ' out

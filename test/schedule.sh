@@ -26,3 +26,10 @@ for n in $(seq "$firings"); do
   sed -n "/^Firing $n on/,/^\$/p" schedule | awk '$2 ~ /^pot/ { print $2 }' | sort | diff - alone
 done
 head -1 list1.csv | diff - "list$((firings + 1)).csv"
+
+# With a minimum, some firings go ahead, none is under it, and the other pots wait.
+"$PROGRAM" "$kiln" list1.csv --from 2027-02-01 --min-fill 20 > schedule
+awk '/^Firing [0-9]/ { firings++; if ($(NF - 1) + 0 < 20) under++ }
+  /^Pots (fired|waiting)  / { pots += $3 }
+  / load too small / { held++ }
+  END { exit !(firings && !under && pots == 60 && held) }' schedule
