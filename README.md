@@ -11,6 +11,7 @@ Building needs Python 3.11 or later, and a C compiler. Keep out/shelves.foreign 
     out/shelves examples/kiln.json examples/pots.csv
     out/shelves examples/kiln.json examples/pots.csv --temperature "cone 04"
     out/shelves examples/kiln.json examples/pots.csv --rest next.csv
+    out/shelves examples/kiln.json examples/pots.csv --min-fill 20
     out/shelves examples/kiln.json examples/pots.csv --from 2027-02-01
 
 Without `--temperature`, it fires whichever makes the best load, and takes a second or two for each.
@@ -105,6 +106,16 @@ No.  Pot      Why                 New plan  Old plan
 The old plan works through its own leftovers, so its totals can be better, though no load of the new
 plan is worse than the old module's for the same pots.
 
+**`--min-fill PERCENT`** (1 to 100) holds back any load whose "Space filled", as printed, is under
+that, even one with promised pots, and fires the best of the other temperatures. The old plan has the
+same minimum. If every load is too small, a schedule ends, and the page has no shelves and begins
+`Don't fire yet: no load fills 20% of the kiln.` That isn't an error. The pots wait, and are in the
+rest list. With a minimum of 20, the schedule above ends after its first firing.
+
+A temperature isn't passed over if the old plan's load for it is big enough, or the load that its more
+urgent pots would get by themselves. That load is used, with whatever else fits, so that the new plan
+is still no worse than the old, and less urgent pots still cost more urgent ones nothing.
+
 It exits with 2 for a mistake in the input or a `--rest` file that exists, 1 if the old module fails
 or objects to the plan, and 3 if the output or the rest list can't be written.
 
@@ -155,12 +166,14 @@ They say what's true of any plan that's printed. That a run ends with a plan is 
   rounding. They don't overlap, and on any shelf wider than 4 mm they surround its middle.
 - The new load is no worse than the old module's plan for the same pots and temperature: by promised
   pots date by date, then volume, then the number of pots. That plan is left out only if it breaks a
-  rule.
+  rule, and counts as firing nothing only if it's under the minimum.
+- Neither plan fires a load under `--min-fill`, by itself or in a schedule. The percentage is the
+  pots' share of the kiln, with a half rounded up.
 - Without `--temperature`, every temperature in the list is planned, and the best of the loads that
   were found is fired.
 - For each date, and for `yes`, the load does as well by the promises up to there as if they were the
-  only pots in the list, whichever plan and temperature win. They may not be the same pots. This
-  takes the old module to give the same plan when it's asked twice.
+  only pots in the list, whichever plan and temperature win, and with any minimum. They may not be
+  the same pots. This takes the old module to give the same plan when it's asked twice.
 - In both schedules, every pot is fired once or left once. Each firing is planned from what the one
   before it left, and keeps to `--temperature`, and there are no more than `--firings`. The new
   plan's are planned just as a single firing is.
@@ -175,8 +188,11 @@ They say what's true of any plan that's printed. That a run ends with a plan is 
   plans' totals and waiting pots.
 - That the rest list's text has just the waiting pots and keeps every other cell, so that it gets
   the schedule's next firing, and that a failed run leaves no file.
-- That a schedule goes on while a pot fits, that the old one fires its best temperature, and that
-  the printed days, counts and lateness are the schedule's.
+- That a schedule goes on while a pot fits and a load is big enough, that the old one fires its best
+  temperature, and that the printed days, counts and lateness are the schedule's.
+- That a load that's big enough is the one you'd get without `--min-fill`, or a better one, and when
+  "Don't fire yet" and "load too small" are printed. They're about the loads that were planned: one
+  with fewer promised pots might be big enough.
 - The search: that its plans pass the check, and how good they are. It's compared with trying every
   stack on small cases, and has to find tall stacks that are known to fit. In general a better load
   may exist, even one with more promised pots, so "no room" means that the search found none. Once
@@ -189,5 +205,6 @@ They say what's true of any plan that's printed. That a run ends with a plan is 
 ## The code
 src/load.stet has the rules. src/search.stet proposes a plan, by editing a src/draft.stet with places
 from src/packing.stet. src/firing.stet sets it beside the old module's, first for the earliest date's
-pots alone, and then adding each less urgent group. src/report.stet and src/sketch.stet print it, and
-src/rest.stet writes what's left. src/schedule.stet repeats that, and src/timetable.stet prints it.
+pots alone, and then adding each less urgent group, and holds both to the minimum. src/report.stet and
+src/sketch.stet print it, and src/rest.stet writes what's left. src/schedule.stet repeats that, and
+src/timetable.stet prints it.
