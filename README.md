@@ -170,7 +170,7 @@ They say what's true of any plan that's printed. That a run ends with a plan is 
 - Neither plan fires a load under `--min-fill`, by itself or in a schedule. The percentage is the
   pots' share of the kiln, with a half rounded up.
 - Without `--temperature`, every temperature in the list is planned, and the best of the loads that
-  were found is fired.
+  were found is fired, apart from those that are too small.
 - For each date, and for `yes`, the load does as well by the promises up to there as if they were the
   only pots in the list, whichever plan and temperature win, and with any minimum. They may not be
   the same pots. This takes the old module to give the same plan when it's asked twice.
