@@ -250,7 +250,10 @@ fn Firing.held_to(self, min_fill: MinFill, urgent_load: Load, steps: Int) -> Sta
     and keeps_minimum(urgent_load, min_fill)
   claim result.unlimited == @new_load and result.firing.min_fill == min_fill
   claim is_no_worse(result.firing.new_load, urgent_load)
-  claim result.firing.old_load == @old_load.map(load => unless_too_small(load, min_fill))
+  claim (result.firing.old_load is none) == (@old_load is none)
+  claim if @old_load is some(planned) and result.firing.old_load is some(held) {
+    if is_big_enough(planned, min_fill) { held == planned } else { fires_nothing(held) }
+  }
 
   var new_load = unless_too_small(@new_load, min_fill)
   old_load = @old_load.map(load => unless_too_small(load, min_fill))
