@@ -163,6 +163,8 @@ pub fn is_better(load: Load, rival: Load) -> Bool {
   claim if result { is_no_worse(load, rival) }
 
   (score, rival_score) = (Score.of(load), Score.of(rival))
+
+  // The first rank at which the scores differ is the one that puts a load ahead.
   spec difference = score.first_difference(rival_score)
   prove if difference is some(first) {
     0 <= first <= yes_rank
