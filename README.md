@@ -164,16 +164,17 @@ They say what's true of any plan that's printed. That a run ends with a plan is 
   lid, whichever shelf it's on.
 - The three posts are on the shelf, within 2 mm of its edge, and evenly spaced apart from
   rounding. They don't overlap, and on any shelf wider than 4 mm they surround its middle.
-- The new load is no worse than the old module's plan for the same pots and temperature: by promised
-  pots date by date, then volume, then the number of pots. That plan is left out only if it breaks a
-  rule, and counts as firing nothing only if it's under the minimum.
+- Each new load is no worse than the old module's plan for the same pots and temperature: by promised
+  pots date by date, then volume, then the number of pots. An old plan that breaks a rule or is under
+  `--min-fill` doesn't count. A schedule's totals may still be worse than the old one's.
 - Neither plan fires a load under `--min-fill`, by itself or in a schedule. The percentage is the
   pots' share of the kiln, with a half rounded up.
-- Without `--temperature`, every temperature in the list is planned, and the best of the loads that
-  were found is fired, apart from those that are too small.
-- For each date, and for `yes`, the load does as well by the promises up to there as if they were the
-  only pots in the list, whichever plan and temperature win, and with any minimum. They may not be
-  the same pots. This takes the old module to give the same plan when it's asked twice.
+- Without `--temperature`, a load is planned for every temperature in the list, and the best one
+  that's big enough is fired.
+- Adding less urgent pots to the list never makes the load worse for the more urgent ones, counted
+  date by date and then `yes`. It may change which of them go in. This assumes that the old module
+  gives the same plan when it's asked twice. With `--min-fill`, urgent pots that are too small a load
+  by themselves aren't protected: less urgent pots may be fired while they wait.
 - In both schedules, every pot is fired once or left once. Each firing is planned from what the one
   before it left, and keeps to `--temperature`, and there are no more than `--firings`. The new
   plan's are planned just as a single firing is.
@@ -188,15 +189,18 @@ They say what's true of any plan that's printed. That a run ends with a plan is 
   plans' totals and waiting pots.
 - That the rest list's text has just the waiting pots and keeps every other cell, so that it gets
   the schedule's next firing, and that a failed run leaves no file.
-- That a schedule goes on while a pot fits and a load is big enough, that the old one fires its best
-  temperature, and that the printed days, counts and lateness are the schedule's.
-- That a load that's big enough is the one you'd get without `--min-fill`, or a better one, and when
-  "Don't fire yet" and "load too small" are printed. They're about the loads that were planned: one
-  with fewer promised pots might be big enough.
-- The search: that its plans pass the check, and how good they are. It's compared with trying every
-  stack on small cases, and has to find tall stacks that are known to fit. In general a better load
-  may exist, even one with more promised pots, so "no room" means that the search found none. Once
-  a dated pot has found no room, the search spends a twentieth as long on each less urgent group.
+- That a schedule goes on while a pot fits and a load is big enough, and that the printed days, counts
+  and lateness are the schedule's.
+- That the old schedule is made of the old module's plans, each at its best temperature.
+- That if the load you'd get without `--min-fill` is big enough, you still get it, or a better one.
+- When "Don't fire yet" and "load too small" are printed. They're only about the loads that were
+  planned, so leaving a promised pot out might still reach the minimum.
+- The search: that its plans pass the check, that its best one is used, and how good they are. It's
+  compared with trying every stack on small cases, and has to find tall stacks that are known to fit.
+  A better load may exist, even one with more promised pots, so "no room" means that the search found
+  none. In a nearly full kiln, pots that all go in as `yes` may not all go in once they have different
+  dates. After a dated pot has found no room, the search spends a twentieth as long on each less
+  urgent group.
 - Reading the files and the options, including which labels count as one temperature.
 - That a tie between temperatures goes to the first.
 - All of the Python. The original module wasn't supplied, so legacy/kiln_loader.py is written from
