@@ -80,3 +80,67 @@ README.md or NOTES.md allows each of these, so they aren't counted as bugs.
    | 150 | 60 | 3 | 42 s | 119 s |
    | 300 | 120 | 3 | 145 s | stopped at 380 s |
    | 365 | 365 | 1 | stopped at 200 s | stopped at 380 s |
+
+## 2027-01-09, a second review, of c7fa035
+This one looked where the first didn't, and found no new bug. The code hasn't changed, so the bug above
+is still there. The kiln and the heading are as above.
+
+### What was tried
+- 100 schedules and 34 pages without `--min-fill`, against a build from before that option (7586616).
+  They were the same, and the schedules took as long. Their days and lateness were worked out again,
+  also with a minimum.
+- 300 lists of wide pots, with dates and various posts, against trying every load. Each got the best
+  one. From 2 to 19 equal pots go on one shelf at within about 1 mm of the widest that could.
+- 600 lists of a few large pots and up to hundreds of small ones, looking for a shelf left unused.
+- 6,000 lists with stray quotes, line endings, byte-order marks and control characters. None caused a
+  panic. Each of the 1,902 that were accepted had a rest list with as many pots as its page left.
+- Names such as `#1 mug` and `10" plate`, a repeated heading, ditto marks, and mistakes in the kiln.
+- Lists from pipes, the program through a link or with another Python's settings, and runs that were
+  interrupted, killed or paused. No run that failed left a rest list.
+- A million pots (6 s), 30 temperatures, 60 heights of post, and 100 firings (25 s).
+
+### For the owner to decide
+README.md or NOTES.md allows the first three, so they aren't counted as bugs.
+
+1. **Ditto marks in a column of notes make a pot vanish, with no warning.** In CSV, two of them
+   enclose one note of two lines, so the urn's row is read as part of the bowl's note:
+
+   ```text
+   name,diameter,height,temperature,promised,count,for
+   Mug,100,90,cone 6,,,Ann
+   Bowl,140,70,cone 6,,,"
+   Urn,100,200,cone 6,2027-02-01,,"
+   ```
+
+   The program fires two pots, says `Nothing is left for next time.` and exits with 0. The urn isn't on
+   the page, in the schedule or in the rest list. One ditto mark alone is refused. This needs a list
+   that's typed by hand, since a spreadsheet would quote the marks. Should a note that holds what looks
+   like a whole row be refused?
+2. **Promised pots can read "no room" while a shelf that would hold them is left out.** This list gets
+   two jars and 139 pendants on two shelves. With `--from 2027-02-01`, the other 61 are 3 days late.
+
+   ```text
+   Jar,200,200,cone 6,2027-02-01,3
+   Pendant,25,10,cone 6,2027-02-05,200
+   ```
+
+   The page shows 290 mm above the top shelf, for a jar of 200, and the 50 mm posts are free. List only
+   the two jars that go in, and the program itself adds that shelf and fires all 200 pendants. Five of
+   300 lists with dated large pots and less urgent small ones left out such a shelf. It can happen with
+   no promises too: `Jar,200,200,cone 6,,2` and `Bead,12,10,cone 6,,500` leave 198 beads waiting, which
+   all go in if the jars are `yes`. README.md says that a better load may exist.
+3. **With a minimum, the new schedule can strand a promised pot that the old one fires.** With
+   `--from 2027-02-01 --min-fill 20`, the list below gets one firing, of the jars, and the vase is left
+   as "load too small". The old plan fires all five pots in two firings, with none late.
+
+   ```text
+   Vase,190,320,cone 6,yes,
+   Jar,190,210,cone 6,2027-02-08,4
+   ```
+
+   README.md says that the old schedule's totals can be better, and that's rare. Of 100 random lists,
+   the new one left more promised pots under that minimum in 1, and fewer in 35. With no minimum, it
+   had more firings in 2 and fewer in 35, and more late pots in 2 and fewer in 15.
+4. **An old module that can't run doesn't give README.md's exit code of 1.** Without shelves.foreign
+   the program exits with 2, as for a mistake in the input. If the module's process is killed, it exits
+   with 101. These come from Stet's runtime, and the messages are clear, so only a script would notice.
