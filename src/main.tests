@@ -530,6 +530,67 @@ test "the page never says not to fire while the old plan has a load that's big e
   expect io.read_text("rest") == "{header}Dish,400,50,cone 6,yes,1\n"
 }
 
+test "a promised pot is left out when that's the way to reach the minimum" {
+  rows = """
+    Dish,400,50,cone 6,yes,1
+    Urn,400,400,cone 6,,1
+    Candlestick,50,520,cone 6,,1
+    """
+  expect printed("--from|2027-02-01|--min-fill|20", rows) == """
+    Firing 1 on 2027-02-01, at cone 6: 70% full.
+    No.  Pot  Count
+      2  Urn      1
+
+                           New plan  Old plan
+    Firings                       1         0
+    Pots fired                    1         0
+    Pots fired late               0         0
+    Pots waiting                  2         3
+    Promised pots waiting         1         1
+
+    Left for next time
+    No.  Pot              Why             New plan  Old plan
+      1  Dish (promised)  load too small         1         1
+      2  Urn              load too small         0         1
+      3  Candlestick      load too small         1         1
+
+    """
+}
+
+test "a load that leaves out a promised pot still takes the others that fit" {
+  rows = """
+    Dish,400,50,cone 6,2027-02-01,1
+    Tile,100,10,cone 6,yes,2
+    Urn,400,400,cone 6,,2
+    Candlestick,50,520,cone 6,,1
+    """
+  expect printed("--from|2027-02-01|--min-fill|20", rows) == """
+    Firing 1 on 2027-02-01, at cone 6: 70% full.
+    No.  Pot              Count
+      2  Tile (promised)      2
+      3  Urn                  1
+
+    Firing 2 on 2027-02-08, at cone 6: 70% full.
+    No.  Pot  Count
+      3  Urn      1
+
+                           New plan  Old plan
+    Firings                       2         0
+    Pots fired                    4         0
+    Pots fired late               0         0
+    Pots waiting                  2         6
+    Promised pots waiting         1         3
+
+    Left for next time
+    No.  Pot                    Why             New plan  Old plan
+      1  Dish (due 2027-02-01)  load too small         1         1
+      2  Tile (promised)        load too small         0         2
+      3  Urn                    load too small         0         2
+      4  Candlestick            load too small         1         1
+
+    """
+}
+
 test "a minimum that isn't a whole number from 1 to 100 exits with 2" {
   percent = each("0", "101", "-1", "20.5", "20.0", "20%", "1e1", "", "half", "99999999999999999999")
   others = each("--rest|rest", "--from|2027-02-01")
