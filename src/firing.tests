@@ -226,3 +226,16 @@ test "a minimum holds back just the loads that are under it" (seed: u32) {
     expect held.new_load == free.new_load or is_better(held.new_load, free.new_load)
   }
 }
+
+fn all_with(promise: Promise, pots: [Pot]) -> List<Pot> { pots.map(pot => Pot { ..pot, promise }) }
+
+// The minimum is as high as the pots can be expected to reach.
+test "promises never hold back pots that get a big enough load without them" (seed: u32) {
+  set_time_limit(120s)
+  var rng = random.new(seed)
+  kiln = random_kiln(edit rng)
+  pots = with_dates(random_pots(edit rng), edit rng)
+  steps = if rng.chance(0.5) { 0 } else { 1000 }
+  min_fill = percent_full(Firing.at(kiln, all_with(:no, pots), "cone 6", steps).new_load)
+  expect percent_full(Firing.at(kiln, pots, "cone 6", steps, min_fill).new_load) >= min_fill
+}

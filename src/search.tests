@@ -66,34 +66,40 @@ test "even with no time, the search keeps all that its start had gained" (seed: 
 // The pots of the earlier date, of the later one and with a yes, and then the bulk.
 fn merit(pots: [Pot]) -> List<Int> {
   promises: List<Promise> = [due("2027-01-31"), due("2027-02-01"), :yes]
-  promises.map(promise => pots.count(pot => pot.promise == promise))
-    + [pots.sum(pot => Int(pot.diameter) * pot.diameter * pot.height)]
+  promises.map(promise => pots.count(pot => pot.promise == promise)) + [volume(pots)]
 }
 
-// The best pots to fire when a shelf holds just one, by trying every stack.
-fn best_by_trying_all(pots: [Pot], sets: [Length], room: Int, shelves: Int) -> List<Pot> {
-  var best = List<Pot>()
+fn volume(pots: [Pot]) -> Int {
+  pots.sum(pot => Int(pot.diameter) * pot.diameter * pot.height)
+}
+
+// The pots of every load there is when a shelf holds just one, by trying every stack.
+fn every_load(pots: [Pot], sets: [Length], room: Int, shelves: Int) -> List<List<Pot>> {
+  var loads = List<List<Pot>>()
   for i, pot in pots {
     if pot.height + 10 > room - 15 { continue }
-    if merit([pot]) > merit(best) { best = [pot] }
+    loads.push([pot])
     for j, posts in sets {
       if shelves == 1 or pot.height + 10 > posts { continue }
-      above = best_by_trying_all(
+      above = every_load(
         pots[..i] + pots[i + 1..],
         sets[..j] + sets[j + 1..],
         room - 15 - posts,
         shelves - 1,
       )
-      both = above + [pot]
-      if posts + 15 <= room and merit(both) > merit(best) { best = both }
+      for others in above { loads.push(others + [pot]) }
     }
   }
 
-  best
+  loads
 }
 
-fn expect_the_best_load(seed: u32, has_dates: Bool, steps: Int) {
-  var rng = random.new(seed)
+fn best_of(loads: [List<Pot>]) -> List<Pot> {
+  loads.max_by(load => merit(load)) else panic("any pot can be fired by itself")
+}
+
+// A kiln, five pots that are too wide to share a shelf, and every load of them.
+fn wide_pots(edit rng: random.Rng, has_dates: Bool) -> (Kiln, List<Pot>, List<List<Pot>>) {
   sets: List<Length> = List.filled_by(3, _ => 50 * rng.between(1, 5))
   pots = List.filled_by(5, _ => {
     promise = if has_dates and rng.chance(0.6) {
@@ -106,9 +112,15 @@ fn expect_the_best_load(seed: u32, has_dates: Bool, steps: Int) {
   })
 
   kiln = Kiln { ..garage_kiln(), posts: sets.map(height => PostStock { height, count: 3 }) }
+  (kiln, pots, every_load(pots, sets, 570, 4))
+}
+
+fn expect_the_best_load(seed: u32, has_dates: Bool, steps: Int) {
+  var rng = random.new(seed)
+  (kiln, pots, loads) = wide_pots(edit rng, has_dates)
 
   // A firing plans the most urgent pots first, and the search then goes on from there.
-  best = merit(best_by_trying_all(pots, sets, 570, 4))
+  best = merit(best_of(loads))
   for load in [searched(kiln, pots, 200_000), Firing.at(kiln, pots, "cone 6", steps).new_load] {
     expect merit(load.fired()) == best
   }
@@ -122,6 +134,21 @@ test "with pots too wide to share a shelf, it finds the best load there is" (see
 test "it finds the best load of such pots by their dates, too" (seed: u32) {
   set_time_limit(120s)
   expect_the_best_load(seed, has_dates: true, steps: 4_000_000)
+}
+
+fn garage_percent(pots: [Pot]) -> Int {
+  (F64(100 * volume(pots)) / F64(400 * 400 * 570)).round().to_int() else panic("it's a number")
+}
+
+// The minimum is one that the best load of all misses, and another load reaches.
+test "with a minimum, it finds the best load of such pots that's big enough" (seed: u32) {
+  set_time_limit(120s)
+  var rng = random.new(seed)
+  (kiln, pots, loads) = wide_pots(edit rng, has_dates: rng.chance(0.5))
+  missed = garage_percent(best_of(loads))
+  min_fill = rng.choice(loads.map(garage_percent).filter(percent => percent > missed)) else return
+  best = best_of(loads.filter(load => garage_percent(load) >= min_fill))
+  expect merit(Firing.at(kiln, pots, "cone 6", 2_000_000, min_fill).new_load.fired()) == merit(best)
 }
 
 test "a crowd of small pots gets every shelf, even when there's no time to try every stack" {
