@@ -1,14 +1,7 @@
 # Notes
 
 ## Open questions
-- **Should a temperature whose load is too small be passed over even if that breaks rule 5 or 6?** We
-  took those rules to come first. Say that a promised dish fills 9% and keeps out an urn that the old
-  plan fires at 70%. Passing over would do worse than the old plan, so with `--min-fill 20` the urn
-  is that temperature's load, and the dish waits. The same goes for a big enough load that the more
-  urgent pots would get by themselves. Such a load competes with the other temperatures' as usual.
-- **Should a promised pot be left out whenever that would reach the minimum?** We took it not to be,
-  beyond those two cases. So "no load fills 20%" is about the loads that were planned, and a wide,
-  flat promised pot can hold back pots that would fill the kiln without it.
+None.
 
 ## Rules that must always hold
 1. No pot is closer than the gap to another pot, a post, the shelf above it or the lid, and none
@@ -26,6 +19,7 @@
 9. No load under my `--min-fill` is ever fired, by either plan, even with promised pots in it. It's
    measured by "Space filled", as printed.
 10. A pot that's held back is listed as waiting, and is in the rest list.
+11. I'm never told "Don't fire yet" if the same pots, with no promises, get a load that's big enough.
 
 ## Other rules
 - The same files always give the same plan.
@@ -44,9 +38,9 @@
   new plan may build on those plans, but the report compares only the one for the whole list.
 - The old module's schedule is left out whole if any plan that it weighed breaks a rule, even one for
   a temperature that it wouldn't have fired.
-- A temperature whose load is too small is passed over, except as in the first question above. If
-  every one is, the page says "Don't fire yet", or the schedule ends. An old load that's too small
-  counts as firing nothing.
+- A temperature is passed over only if no load that's big enough is found for it, and rules 5 and 6
+  come first. If every one is, the page says "Don't fire yet", or the schedule ends. An old load
+  that's too small counts as firing nothing.
 - "No room" reads "load too small" on the "Don't fire yet" page, and in a schedule with `--min-fill`
   whose new plan has fewer firings than its limit. In both, "fires at" needs `--temperature`.
 - If no pot of the `--temperature` fits, the page says that and not "Don't fire yet", even if other

@@ -112,9 +112,9 @@ same minimum. If every load is too small, a schedule ends, and the page has no s
 `Don't fire yet: no load fills 20% of the kiln.` That isn't an error. The pots wait, and are in the
 rest list. With a minimum of 20, the schedule above ends after its first firing.
 
-A temperature isn't passed over if the old plan's load for it is big enough, or the load that its more
-urgent pots would get by themselves. That load is used, with whatever else fits, so that the new plan
-is still no worse than the old, and less urgent pots still cost more urgent ones nothing.
+A temperature's load is its best one that's big enough. Promised pots are left out if that's the way
+to reach the minimum, and those that fit still go in. The temperature is passed over only if no such
+load is found, even with every promise ignored. Finding that out can take another second for each date.
 
 It exits with 2 for a mistake in the input or a `--rest` file that exists, 1 if the old module fails
 or objects to the plan, and 3 if the output or the rest list can't be written.
@@ -193,10 +193,11 @@ They say what's true of any plan that's printed. That a run ends with a plan is 
   and lateness are the schedule's.
 - That the old schedule is made of the old module's plans, each at its best temperature.
 - That if the load you'd get without `--min-fill` is big enough, you still get it, or a better one.
-- When "Don't fire yet" and "load too small" are printed. They're only about the loads that were
-  planned, so leaving a promised pot out might still reach the minimum.
+- When "Don't fire yet" and "load too small" are printed, and that nothing is held back if the same
+  pots get a big enough load with no promises.
 - The search: that its plans pass the check, that its best one is used, and how good they are. It's
-  compared with trying every stack on small cases, and has to find tall stacks that are known to fit.
+  compared with trying every stack on small cases, with and without a minimum, and has to find tall
+  stacks that are known to fit.
   A better load may exist, even one with more promised pots, so "no room" means that the search found
   none. In a nearly full kiln, pots that all go in as `yes` may not all go in once they have different
   dates. After a dated pot has found no room, the search spends a twentieth as long on each less

@@ -2,9 +2,9 @@
 import ./kiln { Kiln }
 import ./load { Load, Plan, Spot, keeps_rules }
 import ./old_module { OldModule }
-import ./pots { Pot, yes_rank }
+import ./pots { Pot, Promise, yes_rank }
 import ./score {
-  MinFill, bulk_fired, fired_of_rank, fires_nothing, is_big_enough, keeps_minimum, reaches,
+  MinFill, Score, bulk_fired, fired_of_rank, fires_nothing, is_big_enough, keeps_minimum, reaches,
   is_better, is_level, is_no_worse, is_too_small, keeps_promises_as_well, unless_too_small,
 }
 import ./search { search }
@@ -189,7 +189,9 @@ fn Stage.plan(kiln: Kiln, pots: [Pot], temperature: Str, steps: Int, min_fill: M
 
   if urgent.is_empty() {
     empty = Load.empty(kiln, pots, temperature)
-    return Firing.starting_from(empty, steps).held_to(min_fill, empty, steps)
+    return Firing.starting_from(empty, steps)
+      .held_to(min_fill, empty, steps)
+      .or_fullest(last, steps)
   }
 
   alone = Stage.plan(kiln, urgent, temperature, steps, min_fill)
@@ -197,7 +199,9 @@ fn Stage.plan(kiln: Kiln, pots: [Pot], temperature: Str, steps: Int, min_fill: M
   urgent_load = among_all_pots(alone.firing.new_load, pots, last)
   prove is_big_enough(urgent_load, min_fill) == is_big_enough(alone.firing.new_load, min_fill)
   stage_steps = effort(start, last, steps)
-  stage = Firing.starting_from(start, stage_steps).held_to(min_fill, urgent_load, stage_steps)
+  stage = Firing.starting_from(start, stage_steps)
+    .held_to(min_fill, urgent_load, stage_steps)
+    .or_fullest(last, steps)
   prove keeps_promises_as_well(stage.firing.new_load, alone.firing.new_load, yes_rank)
   stage
 }
@@ -216,7 +220,6 @@ fn effort(start: Load, last: Int, steps: Int) -> Int {
   if wanted.any(pot => pot.promise is :due(_) and pot.rank() < last) { steps / 20 } else { steps }
 }
 
-// The new load is the best of `start`, what the search makes of it, and the old module's plan.
 fn Firing.starting_from(start: Load, steps: Int) -> Firing {
   claim if succeeds {
     result.new_load.kiln == start.kiln
@@ -229,10 +232,30 @@ fn Firing.starting_from(start: Load, steps: Int) -> Firing {
   old_plan = OldModule.tallest_first(kiln, kiln.post_circles(), pots, temperature)
   old_load = Load.checked(kiln, pots, temperature, old_plan)
 
-  var new_load = searched(start, steps, min_fill: 0)
-  if is_better(start, new_load) { new_load = start }
-  if old_load is some(rival) and is_better(rival, new_load) { new_load = rival }
-  Firing { new_load, old_load, min_fill: 0 }
+  Firing { new_load: best_from(start, old_load, steps), old_load, min_fill: 0 }
+}
+
+// The best of `start`, what the search makes of it, and the old module's load.
+fn best_from(start: Load, old_load: Load?, steps: Int) -> Load {
+  var best = searched(start, steps, min_fill: 0)
+  if is_better(start, best) { best = start }
+  if old_load is some(rival) and is_better(rival, best) { best = rival }
+  best
+}
+
+// The load that these pots would get if they all had this promise. The old module takes no notice
+// of promises, so it isn't asked again.
+fn Firing.as_if_all(self, promise: Promise, steps: Int) -> Load {
+  alike = @new_load.pots.map(pot => Pot { ..pot, promise })
+  start = Load.empty(@new_load.kiln, alike, @new_load.temperature)
+  found = best_from(start, @old_load.map(load => relisted(load, alike)), steps)
+  relisted(found, @new_load.pots)
+}
+
+// `pots` differs from the load's own only in its promises.
+fn relisted(load: Load, pots: [Pot]) -> Load {
+  Load.checked(load.kiln, pots, load.temperature, load.plan)
+    else panic("promises can't break a rule")
 }
 
 fn searched(start: Load, steps: Int, min_fill: MinFill) -> Load {
@@ -258,16 +281,33 @@ fn Firing.held_to(self, min_fill: MinFill, urgent_load: Load, steps: Int) -> Sta
   var new_load = unless_too_small(@new_load, min_fill)
   old_load = @old_load.map(load => unless_too_small(load, min_fill))
   rival = if old_load is some(load) and is_better(load, urgent_load) { load } else { urgent_load }
-  if is_better(rival, new_load) {
-    found = searched(rival, steps, min_fill)
-    new_load = if is_better(found, rival) and not is_too_small(found, min_fill) {
-      found
-    } else {
-      rival
-    }
+  if is_better(rival, new_load) { new_load = improved(rival, steps, min_fill) }
+  Stage { firing: Firing { new_load, old_load, min_fill }, unlimited: @new_load }
+}
+
+// The best that the search makes of a load that's big enough, without making it too small.
+fn improved(load: Load, steps: Int, min_fill: MinFill) -> Load {
+  found = searched(load, steps, min_fill)
+  if is_better(found, load) and not is_too_small(found, min_fill) { found } else { load }
+}
+
+// If nothing would be fired, it may be promised pots that keep the load small. So this starts again
+// from the load that the pots would get with no promises, if that's big enough. It gets the full
+// `steps`, as that list would. With no pot of rank `last` to load, the stage before has tried it.
+fn Stage.or_fullest(take self, last: Int, steps: Int) -> Stage {
+  (load, min_fill) = (@firing.new_load, @firing.min_fill)
+  if load.shelves_used() > 0 { return self }
+
+  wanted = load.pots.filter(pot => load.could_take(pot))
+  if not wanted.any(pot => pot.rank() == last)
+      or not wanted.any(pot => pot.is_promised())
+      or Score { bulk: wanted.sum(pot => pot.bulk()) }.percent_of(load.kiln) < min_fill {
+    return self
   }
 
-  Stage { firing: Firing { new_load, old_load, min_fill }, unlimited: @new_load }
+  fullest = @firing.as_if_all(:no, steps)
+  if is_too_small(fullest, min_fill) { return self }
+  Stage { ..self, firing: Firing { ..@firing, new_load: improved(fullest, steps, min_fill) } }
 }
 
 // Turns a load of just the pots ranked before `last` into one of all the pots, in which the others

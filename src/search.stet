@@ -94,10 +94,10 @@ fn Contest.winner(self, take first: Draft) -> Draft {
   }
 }
 
+// Promises count only once the minimum is reached.
 fn Contest.prefers(self, score: Score, rival: Score) -> Bool {
-  is_enough = score.percent_of(@kiln) >= @min_fill
-  is_rival_enough = rival.percent_of(@kiln) >= @min_fill
-  if is_enough == is_rival_enough { score.beats(rival) } else { is_enough }
+  are_enough = min(score.percent_of(@kiln), rival.percent_of(@kiln)) >= @min_fill
+  if are_enough { score.beats(rival) } else { score.bulk > rival.bulk }
 }
 
 fn Contest.has_every_pot(self, entrant: Entrant) -> Bool { entrant.score.pots == @wanted.size }
@@ -187,6 +187,7 @@ fn Contest.refill(self, edit draft: Draft, edit rng: random.Rng) -> Int {
     (priority.rank, noise * rng.float() - size, priority.pot)
   })
 
+  if @min_fill > 0 and rng.chance(0.5) { @send_some_last(edit ranked, edit rng) }
   ranked.sort_by(entry => (entry.0, entry.1))
 
   // A pot usually goes under the lowest roof that clears it, which leaves the rest for taller pots.
@@ -199,6 +200,18 @@ fn Contest.refill(self, edit draft: Draft, edit rng: random.Rng) -> Int {
   away_from = if rng.chance(0.3) { middle } else { random_point(edit rng, @kiln.shelf_diameter) }
   ranking_steps = 10 * (@wanted.size + 10)
   ranking_steps + draft.fill(@kiln, @pots, ranked.map(entry => entry.2), shelves, away_from)
+}
+
+// A promised pot may have to stay out for a load to reach the minimum, and it never would if it
+// always went first. Pots that are alike go last together, or one would just take another's place.
+fn Contest.send_some_last(self, edit ranked: [(Int, F64, Size)], edit rng: random.Rng) {
+  share = rng.float()
+  var goes_last = Map<(Int, Length, Length), Bool>()
+  for edit entry in ranked {
+    pot = @pots[entry.2]
+    kind = (pot.rank(), pot.diameter, pot.height)
+    if goes_last.get_or_insert_by(kind, () => rng.chance(share)) { entry.0 = Int.max_value() }
+  }
 }
 
 fn random_point(edit rng: random.Rng, reach: Int) -> Point {
