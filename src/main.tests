@@ -157,6 +157,58 @@ fn printed(options: Str, rows: Str) -> Text {
   Stdout.out.utf8_lossy()
 }
 
+test "a list with semicolons may have an address of several lines" {
+  list = """
+    name;diameter;height;temperature;promised;count;notes
+    Planter;180;160;cone 6;;2;"Smith, Ann
+    1 High St, Flat 2
+    Leeds, LS1 1AA"
+
+    """
+  Fs.files["list"] = copy list.bytes
+  expect shelves("kiln|list|--from|2027-02-01") == 0
+  expect Stdout.out == """
+    Firing 1 on 2027-02-01, at cone 6: 11% full.
+    No.  Pot      Count
+      1  Planter      2
+
+                           New plan  Old plan
+    Firings                       1         1
+    Pots fired                    2         2
+    Pots fired late               0         0
+    Pots waiting                  0         0
+    Promised pots waiting         0         0
+
+    Nothing is left for next time.
+
+    """
+}
+
+test "a list with semicolons may have a heading with commas in it" {
+  list = """
+    name;diameter;height;temperature;promised;count;glaze (red, blue, green, white, black, brown, celadon, clear)
+    Mug;105;88;cone 6;;1;red, white
+
+    """
+  Fs.files["list"] = copy list.bytes
+  expect shelves("kiln|list|--from|2027-02-01") == 0
+  expect Stdout.out == """
+    Firing 1 on 2027-02-01, at cone 6: 1% full.
+    No.  Pot  Count
+      1  Mug      1
+
+                           New plan  Old plan
+    Firings                       1         1
+    Pots fired                    1         1
+    Pots fired late               0         0
+    Pots waiting                  0         0
+    Promised pots waiting         0         0
+
+    Nothing is left for next time.
+
+    """
+}
+
 test "a rest list can be scheduled, and a late pot says how late it is" {
   Fs.files["orders"] = copy orders.bytes
   expect shelves("kiln|orders|--rest|rest") == 0
