@@ -145,3 +145,21 @@ test "a missing or misspelled heading is refused" {
   expect refusal(header.replace("count", "amount") + "Mug,100,90,6,yes,2\n")
     == "the first line has no heading for the column count"
 }
+
+test "the column that's said to be missing is the one that is" {
+  names = header.trim().split(',').list()
+  (missing, separator, quote) = (each(0..6), each(",", ";", "\t", "|"), each("", "\""))
+  others = names.filter(name => name != names[missing]).map(name => "{quote}{name}{quote}")
+  note = each(",", ";", "\t", "|").repeat(9)
+  expect refusal("{others.join(separator)}{separator}\"a{note}\nb{note}\nc{note}\"\n")
+    == "the first line has no heading for the column {names[missing]}"
+}
+
+test "if two separators give all six columns, the first of comma, semicolon, tab and bar is used" {
+  order = [",", ";", "\t", "|"]
+  first = each(0..3)
+  (used, other) = (order[first], order[each(first + 1..4)])
+  (names, row) = ("x,{header.trim()},y", "x,Mug,100,90,6,,,y")
+  list = "{names.replace(",", other)}{names.replace(",", used)}\n{row.replace(",", used)}\n"
+  expect parse(list) == parse("{header}Mug,100,90,6,,\n")
+}

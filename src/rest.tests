@@ -59,3 +59,32 @@ test "the rest of any list has its waiting pots, and every other cell as it was"
   expect csv.rows(written, separator) == expected
   expect parse(written).size == counts.sum()
 }
+
+const marks: List<Text> = [",", ";", "\t", "|", "\"", " "]
+
+// Up to six lines with many of one mark, though never enough separators to pass for a row.
+fn random_note(edit rng: random.Rng, separator: csv.Separator) -> Text {
+  mark = marks[rng.below(marks.size)]
+  most = if mark.has(separator) { 5 } else { 12 }
+  count = rng.between(0, most)
+  List.filled(rng.between(1, 6), "a{mark}".repeat(count) + "z").join("\n")
+}
+
+test "a list and its rest are read, whatever its notes and their heading hold" (seed: u32) {
+  var rng = random.new(seed)
+  separator: csv.Separator = each(',', ';', '\t', '|')
+  (row_count, note_column) = (rng.between(1, 3), 6 * rng.below(2))
+  var file = ""
+  for row in 0..=row_count {
+    var cells =
+      (if row == 0 { header } else { "Mug,{row},9,6,,2" }).split(',').map(cell => Text(cell))
+    cells.insert(note_column, random_note(edit rng, separator))
+    csv.add_exact_row(edit file, cells, separator, :lf)
+  }
+
+  expect parse(file).size == 2 * row_count
+  for row in 1..=row_count {
+    written = rest(file, List.filled_by(row_count, i => if i + 1 == row { 1 } else { 0 }))
+    expect parse(written).map(pot => pot.diameter) == [row]
+  }
+}
