@@ -20,6 +20,7 @@ None.
    measured by "Space filled", as printed.
 10. A pot that's held back is listed as waiting, and is in the rest list.
 11. I'm never told "Don't fire yet" if the same pots, with no promises, get a load that's big enough.
+12. A rest list that has pots in it can always be read back.
 
 ## Other rules
 - The same files always give the same plan.
@@ -61,8 +62,10 @@ None.
 - The search leaves no shelf empty, and puts the shortest posts lowest.
 - A pot's number is its row in the list, not counting the heading or blank rows. In a drawing, a
   number that would run into another is left out, and the table below it still has the pot.
-- The list may be separated by commas, semicolons, tabs or bars. Other columns are ignored, but no
-  two headings may be the same. A row that has only spaces and separators is blank.
+- If no separator gives all six columns, the one that's named as missing is the first that the
+  separator with the most of them lacks.
+- Other columns are ignored, but no two headings may be the same. A row that has only spaces and
+  separators is blank.
 - A list with no pots is refused, and so is a `--temperature` that no pot has. If there are pots but
   none fits, the report says so, and that isn't an error.
 - A post may be at most a third as wide as a shelf. Posts of one height that are listed twice add up.

@@ -137,6 +137,7 @@ Each shelf but the top one carries three posts of one height, at its edge: back,
 right. The plan gives their places, and the gap is measured from those.
 
 **The pots** are CSV, as in [examples/pots.csv](examples/pots.csv). All six columns have to be there.
+The separator is the first of comma, semicolon, tab and bar that gives the heading all six.
 
 | Column | Meaning |
 |-|-|
@@ -187,8 +188,8 @@ They say what's true of any plan that's printed. That a run ends with a plan is 
 - That the page says what the load is. The tests follow the page as a potter would, and expect to
   build the very load that passed the check. They also compare the drawings dot by dot, and both
   plans' totals and waiting pots.
-- That the rest list's text has just the waiting pots and keeps every other cell, so that it gets
-  the schedule's next firing, and that a failed run leaves no file.
+- That the rest list's text has just the waiting pots and keeps every other cell, so that it can
+  be read back and gets the schedule's next firing, and that a failed run leaves no file.
 - That a schedule goes on while a pot fits and a load is big enough, and that the printed days, counts
   and lateness are the schedule's.
 - That the old schedule is made of the old module's plans, each at its best temperature.

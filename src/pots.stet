@@ -114,20 +114,43 @@ pub fn with_blank_lines_emptied(text: Str) -> Text {
     .join("\n")
 }
 
+const separators: List<csv.Separator> = [',', ';', '\t', '|']
+
+fn column_name(heading: Str) -> Text { heading.trim().lower_ascii() }
+
+// The first that gives the heading the most of the six columns, so that any that's still missing
+// really is. The rows have no say, since a note may hold anything.
+fn separator_of(text: Str) -> csv.Separator {
+  usable = separators.filter_map(separator => {
+    var reader = csv.reader(text, separator)
+    _ = reader.next() catch _ { return none }
+    names = reader.row.map(heading => column_name(heading))
+    (separator, csv.column_names<Row>().count(name => not names.has(name)))
+  })
+
+  // If none can read the heading, any will do for reporting its mistake.
+  usable.min_by(((_, missing)) => missing)?.0 else ','
+}
+
 // The rows of a list that aren't blank. `number` is the current one's, counting from 1.
-pub type Rows { pub readonly reader: csv.Reader, pub readonly number: Size = 0 }
+pub type Rows {
+  pub readonly reader: csv.Reader,
+  pub readonly separator: csv.Separator,
+  pub readonly number: Size = 0,
+}
 
 // `text` has had its blank lines emptied.
 pub fn Rows.of(text: Str) -> Rows {
-  var reader = csv.named_reader(text, csv.guess_separator(text))
-  reader.rename_columns(name => name.trim().lower_ascii())
+  separator = separator_of(text)
+  var reader = csv.named_reader(text, separator)
+  reader.rename_columns(column_name)
 
   // Every column is required, since a misspelled heading would otherwise lose promises or pots.
   for name in csv.column_names<Row>() {
     if not reader.names.has(name) { fail ListError.missing_column(name) }
   }
 
-  Rows { reader }
+  Rows { reader, separator }
 }
 
 pub fn Rows.next(edit self) -> Bool {

@@ -27,7 +27,7 @@ fn rewritten(file: Str, waiting: [Pot]) -> Text {
 
   mark = if file.starts_with(byte_order_mark) { byte_order_mark } else { "" }
   ending = if lines[0].ends_with("\r") { "\r\n" } else { "\n" }
-  writer = csv.Writer.for_programs(csv.guess_separator(text))
+  writer = csv.Writer.for_programs(rows.separator)
   csv.with_changes("{mark}{kept.join(ending)}{ending}", writer, changes)
 }
 
