@@ -68,6 +68,22 @@ test "a mistake in the input exits with 2, and names the file" {
   refuses("kiln|pots|-t|6", 2, "no pot fires at 6, and the list has: cone 6, cone 06")
 }
 
+test "two ditto marks get the list refused, and don't make a pot vanish" {
+  list = """
+    name,diameter,height,temperature,promised,count,for
+    Mug,100,90,cone 6,,,Ann
+    Bowl,140,70,cone 6,,,"
+    Urn,100,200,cone 6,2027-02-01,,"
+
+    """
+  Fs.files["list"] = copy list.bytes
+  refuses(
+    "kiln|list",
+    2,
+    "list: quotation marks join two rows into one, starting on line 3 (write out any ditto marks)",
+  )
+}
+
 test "a plan that the old check refuses isn't printed" {
   OldModule.check_clearances.answer_next(["Mug is too close to a post"])
   refuses(
