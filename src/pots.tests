@@ -1,3 +1,4 @@
+import random
 import ./samples { due }
 
 const header = "name,diameter,height,temperature,promised,count\n"
@@ -162,4 +163,38 @@ test "if two separators give all six columns, the first of comma, semicolon, tab
   (names, row) = ("x,{header.trim()},y", "x,Mug,100,90,6,,,y")
   list = "{names.replace(",", other)}{names.replace(",", used)}\n{row.replace(",", used)}\n"
   expect parse(list) == parse("{header}Mug,100,90,6,,\n")
+}
+
+fn joined_rows(line: Int) -> Text {
+  "quotation marks join two rows into one, starting on line {line} (write out any ditto marks)"
+}
+
+// The first mark may also be the heading of the notes, with the second below it.
+test "ditto marks in any columns of any two rows never swallow a row without a word" (seed: u32) {
+  var rng = random.new(seed)
+  rows: List<Text> = ["{header.trim()},note"] + List.filled_by(5, i => "Mug,{i + 1},9,6,yes,1,Ann")
+  var cells = rows.map(row => row.split(',').map(cell => Text(cell)))
+  first = rng.below(5)
+  column = if first == 0 { 6 } else { rng.below(7) }
+  cells[first][column] = "\""
+  other_column = if first == 0 or rng.chance(0.7) { column } else { rng.below(7) }
+  cells[rng.between(first + 1, 5)][other_column] = "\""
+
+  (separator, ending) = (each(",", ";", "\t", "|"), each("\n", "\r\n"))
+  blanks = rng.below(3)
+  lines = cells.map(row => "{ending.repeat(blanks)}{row.join(separator)}")
+  expect refusal(lines.join(ending)) == joined_rows((first + 1) * (blanks + 1))
+}
+
+test "a note of several lines is refused just if a second line could be a whole row" {
+  (separator, count) = (each(",", ";", "\t", "|"), each(0..9))
+  note = "\"Ann\n{"x,".repeat(count)}\nLeeds\""
+  list = "{header.trim()},note\nMug,9,9,6,,,{note}\n".replace(",", separator)
+  expect refusal(list) == if count < 6 { "accepted" } else { joined_rows(2) }
+}
+
+test "a quote that's out of place is refused as that" {
+  expect refusal("{header}Mug,9,9,6,,\"\nJug,9,9,6,,\n") == "a quote isn't closed, on line 2"
+  expect refusal("{header}9\" dish,9,9,6,,\n8\" dish,9,9,6,,\n")
+    .starts_with("an unquoted cell contains a quote, on line 2")
 }
