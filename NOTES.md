@@ -21,6 +21,7 @@ None.
 10. A pot that's held back is listed as waiting, and is in the rest list.
 11. I'm never told "Don't fire yet" if the same pots, with no promises, get a load that's big enough.
 12. A rest list that has pots in it can always be read back.
+13. No row of my list is swallowed by another without a word.
 
 ## Other rules
 - The same files always give the same plan.

@@ -147,6 +147,11 @@ The separator is the first of comma, semicolon, tab and bar that gives the headi
 | `promised` | the last day to fire it, as in `2027-02-14`, or `yes`, `no` or empty |
 | `count` | how many are alike, up to 1,000 a row. Empty means one |
 
+A cell in quotation marks may have several lines. But two ditto marks (`"`) would make one cell of
+the rows between them, so a row is refused if two of its lines each have enough separators to be a
+whole row, as many as the heading has. That's all that it goes by: a real note with such a line is
+refused too, and a row that's typed with too few separators can still be taken for part of a note.
+
 ## What's proved, checked and tested
 **Checked on every run.** No plan is printed, by itself or in a schedule, unless it passes a check,
 which is proved to accept exactly the plans in which:
@@ -203,7 +208,8 @@ They say what's true of any plan that's printed. That a run ends with a plan is 
   none. In a nearly full kiln, pots that all go in as `yes` may not all go in once they have different
   dates. After a dated pot has found no room, the search spends a twentieth as long on each less
   urgent group.
-- Reading the files and the options, including which labels count as one temperature.
+- Reading the files and the options, including which labels count as one temperature, and that ditto
+  marks swallow no whole row.
 - That a tie between temperatures goes to the first.
 - All of the Python. The original module wasn't supplied, so legacy/kiln_loader.py is written from
   its description. To use the original, call it from src/old_module.py.

@@ -90,7 +90,7 @@ Row is csv.Csv
 
 pub fn Row.pot_count(self) -> Int { @count else 1 }
 
-pub type ListError = missing_column(Text) | unclear_promise(line: Size)
+pub type ListError = missing_column(Text) | unclear_promise(line: Size) | joined_rows(line: Size)
 
 pub ListError is Shown {
   fn text(self) -> Text {
@@ -98,6 +98,8 @@ pub ListError is Shown {
       :missing_column(name) => "the first line has no heading for the column {name}"
       :unclear_promise(line) =>
         "promised: must be yes, no or empty, or a real date such as 2027-02-14, on line {line}"
+      :joined_rows(line) => "quotation marks join two rows into one, starting on line {line}"
+        + " (write out any ditto marks)"
     }
   }
 }
@@ -165,9 +167,26 @@ pub fn Rows.next(edit self) -> Bool {
 
 pub fn Rows.decode(self) -> Row { @reader.decode<Row>(csv.RecordOptions { trim_cells: true }) }
 
+// Two ditto marks are valid CSV, for one cell with all that lies between them. So no row, not even
+// the heading, may have two lines with enough separators to be rows themselves. This reader takes
+// rows of any length, and leaves other mistakes for the one that reads the pots.
+fn refuse_joined_rows(file: Str, text: Str, separator: csv.Separator, column_count: Size) {
+  lines = file.lines()
+  var reader = csv.reader(text, separator)
+  while (reader.next() catch _ { false }) {
+    line_count = 1 + reader.row.sum(cell => cell.count("\n"))
+    whole = lines[reader.line - 1..][..line_count].count(line => {
+      line.bytes.count(byte => byte == separator) + 1 >= column_count
+    })
+
+    if whole >= 2 { fail ListError.joined_rows(reader.line) }
+  }
+}
+
 pub fn parse(file: Str) -> List<Pot> {
   text = with_blank_lines_emptied(file)
   var rows = Rows.of(text), pots = List<Pot>()
+  refuse_joined_rows(file, text, rows.separator, rows.reader.names.size)
   while rows.next() {
     row = rows.decode()
     promise = parse_promise(row.promised) else fail ListError.unclear_promise(rows.reader.line)
