@@ -344,6 +344,56 @@ test "a schedule keeps to the temperature and the number of firings that were as
     """
 }
 
+test "dated pendants get a spare shelf, though a jar has found no room" {
+  rows = """
+    Jar,200,200,cone 6,2027-02-01,3
+    Pendant,25,10,cone 6,2027-02-05,200
+    """
+  expect printed("--from|2027-02-01", rows) == """
+    Firing 1 on 2027-02-01, at cone 6: 19% full.
+    No.  Pot                       Count
+      1  Jar (due 2027-02-01)          2
+      2  Pendant (due 2027-02-05)    200
+
+    Firing 2 on 2027-02-08, at cone 6: 9% full.
+    No.  Pot                                Count
+      1  Jar (due 2027-02-01, 7 days late)      1
+
+                           New plan  Old plan
+    Firings                       2         2
+    Pots fired                  203       203
+    Pots fired late               1        75
+    Pots waiting                  0         0
+    Promised pots waiting         0         0
+
+    Nothing is left for next time.
+
+    """
+}
+
+test "beads get a spare shelf under two jars" {
+  rows = """
+    Jar,200,200,cone 6,,2
+    Bead,12,10,cone 6,,500
+    """
+  expect printed("--from|2027-02-01", rows) == """
+    Firing 1 on 2027-02-01, at cone 6: 18% full.
+    No.  Pot   Count
+      1  Jar       2
+      2  Bead    500
+
+                           New plan  Old plan
+    Firings                       1         2
+    Pots fired                  502       502
+    Pots fired late               0         0
+    Pots waiting                  0         0
+    Promised pots waiting         0         0
+
+    Nothing is left for next time.
+
+    """
+}
+
 test "no firings at all isn't an error" {
   rows = """
     Column,100,546,cone 6,2027-03-01,1
