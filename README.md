@@ -19,7 +19,8 @@ Thousands of beads to a shelf take far longer: 5,000 can take from 20 seconds to
 Each different date adds up to a second or so, and a few seconds in a list of thousands.
 
 The best load has the most pots of the earliest date, then of the next, and so on, then the most
-`yes` pots, and then fills the most space. The first example prints where the posts stand, four
+`yes` pots, and then fills the most space. No pot is left out of a load if one more shelf, slid under
+the others on posts that are free, would hold it. The first example prints where the posts stand, four
 shelves like this one, and then the comparison:
 
 ```text
@@ -201,6 +202,7 @@ They say what's true of any plan that's printed. That a run ends with a plan is 
 - That if the load you'd get without `--min-fill` is big enough, you still get it, or a better one.
 - When "Don't fire yet" and "load too small" are printed, and that nothing is held back if the same
   pots get a big enough load with no promises.
+- That no pot waits that one more shelf would hold.
 - The search: that its plans pass the check, that its best one is used, and how good they are. It's
   compared with trying every stack on small cases, with and without a minimum, and has to find tall
   stacks that are known to fit.

@@ -7,7 +7,7 @@ import ./score {
   MinFill, Score, bulk_fired, fired_of_rank, fires_nothing, is_big_enough, keeps_minimum, reaches,
   is_better, is_level, is_no_worse, is_too_small, keeps_promises_as_well, unless_too_small,
 }
-import ./search { search }
+import ./search { one_more_shelf, search }
 
 // `old_load` is none if the old module's plan breaks a rule. Either load is empty if it would have
 // been under `min_fill`.
@@ -235,11 +235,24 @@ fn Firing.starting_from(start: Load, steps: Int) -> Firing {
   Firing { new_load: best_from(start, old_load, steps), old_load, min_fill: 0 }
 }
 
-// The best of `start`, what the search makes of it, and the old module's load.
+// The best of `start`, what the search makes of it, and the old module's load, with any spare
+// shelves filled.
 fn best_from(start: Load, old_load: Load?, steps: Int) -> Load {
-  var best = searched(start, steps, min_fill: 0)
+  var best = checked(start, search(start, steps))
   if is_better(start, best) { best = start }
   if old_load is some(rival) and is_better(rival, best) { best = rival }
+  with_spare_shelves(best)
+}
+
+// The search may run out of steps before it tries another shelf, and the old module may leave one.
+fn with_spare_shelves(load: Load) -> Load {
+  var best = load
+  while one_more_shelf(best) is some(plan) {
+    taller = checked(best, plan)
+    if not is_better(taller, best) { panic("a shelf is only added with pots on it") }
+    best = taller
+  }
+
   best
 }
 
@@ -258,8 +271,8 @@ fn relisted(load: Load, pots: [Pot]) -> Load {
     else panic("promises can't break a rule")
 }
 
-fn searched(start: Load, steps: Int, min_fill: MinFill) -> Load {
-  Load.checked(start.kiln, start.pots, start.temperature, search(start, steps, min_fill))
+fn checked(start: Load, plan: Plan) -> Load {
+  Load.checked(start.kiln, start.pots, start.temperature, plan)
     else panic("the search only makes plans that keep the rules")
 }
 
@@ -287,8 +300,8 @@ fn Firing.held_to(self, min_fill: MinFill, urgent_load: Load, steps: Int) -> Sta
 
 // The best that the search makes of a load that's big enough, without making it too small.
 fn improved(load: Load, steps: Int, min_fill: MinFill) -> Load {
-  found = searched(load, steps, min_fill)
-  if is_better(found, load) and not is_too_small(found, min_fill) { found } else { load }
+  found = with_spare_shelves(checked(load, search(load, steps, min_fill)))
+  if is_better(load, found) or is_too_small(found, min_fill) { load } else { found }
 }
 
 // If nothing would be fired, it may be promised pots that keep the load small. So this starts again

@@ -30,6 +30,36 @@ pub fn search(start: Load, steps: Int, min_fill: MinFill = 0) -> Plan {
   contest.winner(Draft.of(start)).plan(start.pots.size)
 }
 
+// The best plan with one more shelf under the top one, and waiting pots on it. No other pot moves.
+// Returns none if such a shelf would hold no pot.
+pub fn one_more_shelf(load: Load) -> Plan? {
+  (kiln, pots, draft) = (load.kiln, load.pots[..], Draft.of(load))
+  top = draft.post_heights.size
+  tallest_on_top = draft.shelves[top].placed.map(placed => placed.height).max() else 0
+  spare_height = load.headroom(top) - tallest_on_top - kiln.gap
+  usable = kiln.posts.map(stock => stock.height).filter(height => {
+    height + kiln.shelf_thickness <= spare_height and draft.can_add_shelf(kiln, height)
+  })
+
+  // Promised pots count by their number, so the narrowest go first. Others count by their bulk.
+  queue = load.waiting().filter(i => load.could_take(pots[i])).sorted_by(i => {
+    pot = pots[i]
+    (pot.rank(), if pot.is_promised() { pot.diameter } else { -pot.bulk() })
+  })
+
+  // Posts are only worth trying if they're the shortest for some pot.
+  snug = queue.filter_map(i => usable.filter(height => pots[i].height + kiln.gap <= height).min())
+  var best = draft
+  for height in Set.of(snug).keys().sorted() {
+    var trial = copy draft
+    trial.add_shelf(kiln, height)
+    _ = trial.fill(kiln, pots, queue, [top], middle)
+    if trial.score(pots).beats(best.score(pots)) { best = trial }
+  }
+
+  if best.shelves.size > draft.shelves.size { best.plan(pots.size) } else { none }
+}
+
 type Contest {
   kiln: read Kiln,
   pots: [Pot],
