@@ -394,6 +394,54 @@ test "beads get a spare shelf under two jars" {
     """
 }
 
+test "fourteen pots that go in together when promised do so with dates too" {
+  set_time_limit(120s)
+  rows = """
+    Pot,93,51,cone 6,2027-02-01,1
+    Pot,162,73,cone 6,2027-02-02,1
+    Pot,148,94,cone 6,2027-02-03,1
+    Pot,124,185,cone 6,2027-02-02,1
+    Pot,79,178,cone 6,2027-02-02,1
+    Pot,110,140,cone 6,2027-02-05,1
+    Pot,170,160,cone 6,2027-02-05,1
+    Pot,165,169,cone 6,2027-02-03,1
+    Pot,183,158,cone 6,2027-02-05,1
+    Pot,77,123,cone 6,2027-02-05,1
+    Pot,189,111,cone 6,2027-02-02,1
+    Pot,167,138,cone 6,2027-02-04,1
+    Pot,213,75,cone 6,2027-02-04,1
+    Pot,130,89,cone 6,2027-02-05,1
+    """
+  expect printed("--from|2027-02-01", rows) == """
+    Firing 1 on 2027-02-01, at cone 6: 42% full.
+    No.  Pot                   Count
+      1  Pot (due 2027-02-01)      1
+      2  Pot (due 2027-02-02)      1
+      3  Pot (due 2027-02-03)      1
+      4  Pot (due 2027-02-02)      1
+      5  Pot (due 2027-02-02)      1
+      6  Pot (due 2027-02-05)      1
+      7  Pot (due 2027-02-05)      1
+      8  Pot (due 2027-02-03)      1
+      9  Pot (due 2027-02-05)      1
+     10  Pot (due 2027-02-05)      1
+     11  Pot (due 2027-02-02)      1
+     12  Pot (due 2027-02-04)      1
+     13  Pot (due 2027-02-04)      1
+     14  Pot (due 2027-02-05)      1
+
+                           New plan  Old plan
+    Firings                       1         2
+    Pots fired                   14        14
+    Pots fired late               0         5
+    Pots waiting                  0         0
+    Promised pots waiting         0         0
+
+    Nothing is left for next time.
+
+    """
+}
+
 test "no firings at all isn't an error" {
   rows = """
     Column,100,546,cone 6,2027-03-01,1
