@@ -240,6 +240,24 @@ test "promises never hold back pots that get a big enough load without them" (se
   expect percent_full(Firing.at(kiln, pots, "cone 6", steps, min_fill).new_load) >= min_fill
 }
 
+// The pots are a full load, so they only just go in. The groups are taken in order of urgency, for
+// as long as they all go in as `yes`.
+test "pots that go in together when they're all yes go in with dates too" (seed: u32) {
+  set_time_limit(120s)
+  var rng = random.new(seed)
+  kiln = random_kiln(edit rng)
+  steps = if rng.chance(0.5) { 0 } else { 1000 }
+  crowd = random_pots(edit rng) + random_pots(edit rng)
+  pots = with_dates(Firing.at(kiln, crowd, "cone 6", steps).new_load.fired(), edit rng)
+  load = Firing.at(kiln, pots, "cone 6", steps).new_load
+  if not pots.any(pot => pot.promise is :due(_)) { return }
+  for rank in Set.of(pots.map(pot => pot.rank())).keys().sorted() {
+    urgent = all_with(:yes, pots.filter(pot => pot.rank() <= rank))
+    if Firing.at(kiln, urgent, "cone 6", steps).new_load.left() != [] { break }
+    expect load.left().all(pot => pot.rank() > rank)
+  }
+}
+
 // By trying every millimetre of an empty shelf with posts.
 fn place_among_posts(kiln: Kiln, diameter: Length) -> Point? {
   (reach, posts) = ((kiln.shelf_diameter - diameter) / 2, kiln.post_circles())
