@@ -16,7 +16,8 @@ Building needs Python 3.11 or later, and a C compiler. Keep out/shelves.foreign 
 
 Without `--temperature`, it fires whichever makes the best load, and takes a second or two for each.
 Thousands of beads to a shelf take far longer: 5,000 can take from 20 seconds to two minutes.
-Each different date adds up to a second or so, and a few seconds in a list of thousands.
+Each different date adds up to a second or so, and a few seconds in a list of thousands. If pots with
+dates don't all go in, they're also tried as if they were all `yes`, which can double the time.
 
 The best load has the most pots of the earliest date, then of the next, and so on, then the most
 `yes` pots, and then fills the most space. No pot is left out of a load if one more shelf, slid under
@@ -207,9 +208,10 @@ They say what's true of any plan that's printed. That a run ends with a plan is 
   compared with trying every stack on small cases, with and without a minimum, and has to find tall
   stacks that are known to fit.
   A better load may exist, even one with more promised pots, so "no room" means that the search found
-  none. In a nearly full kiln, pots that all go in as `yes` may not all go in once they have different
-  dates. After a dated pot has found no room, the search spends a twentieth as long on each less
-  urgent group.
+  none. After a dated pot has found no room, or it took ignoring the dates to find some, the search
+  spends a twentieth as long on each less urgent group.
+- That pots which all go in as `yes` all go in with dates too. This needs the pots up to each date to
+  go in as `yes` as well, which the search very rarely misses (see NOTES.md).
 - Reading the files and the options, including which labels count as one temperature, and that ditto
   marks swallow no whole row.
 - That a tie between temperatures goes to the first.

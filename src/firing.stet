@@ -138,8 +138,9 @@ spec fn matches_alone(
 }
 
 // The firing for some of the pots. `unlimited` is the load that they'd get with no minimum. It's
-// kept even if it's too small, since less urgent pots may yet fill it.
-type Stage { firing: Firing, unlimited: Load }
+// kept even if it's too small, since less urgent pots may yet fill it. `is_tight` says that this
+// stage or an earlier one did better by ignoring the dates.
+type Stage { firing: Firing, unlimited: Load, is_tight: Bool = false }
   claim @unlimited.kiln == @firing.new_load.kiln
     and @unlimited.pots == @firing.new_load.pots
     and @unlimited.temperature == @firing.new_load.temperature
@@ -198,12 +199,12 @@ fn Stage.plan(kiln: Kiln, pots: [Pot], temperature: Str, steps: Int, min_fill: M
   start = among_all_pots(alone.unlimited, pots, last)
   urgent_load = among_all_pots(alone.firing.new_load, pots, last)
   prove is_big_enough(urgent_load, min_fill) == is_big_enough(alone.firing.new_load, min_fill)
-  stage_steps = effort(start, last, steps)
-  stage = Firing.starting_from(start, stage_steps)
-    .held_to(min_fill, urgent_load, stage_steps)
-    .or_fullest(last, steps)
+  stage_steps = effort(start, last, alone.is_tight, steps)
+  by_date = Firing.starting_from(start, stage_steps)
+  firing = by_date.or_undated(last, steps)
+  stage = firing.held_to(min_fill, urgent_load, stage_steps).or_fullest(last, steps)
   prove keeps_promises_as_well(stage.firing.new_load, alone.firing.new_load, yes_rank)
-  stage
+  Stage { ..stage, is_tight: alone.is_tight or is_better(firing.new_load, by_date.new_load) }
 }
 
 proof fn up_to_is_among_urgent(pots: [Pot], last: Int, rank: Int) {
@@ -213,11 +214,13 @@ proof fn up_to_is_among_urgent(pots: [Pot], last: Int, rank: Int) {
 }
 
 // The steps to spend on adding the pots of rank `last` to `start`. If a dated pot has found no room
-// already, the kiln is nearly full, and a full search for every later date would take too long.
-fn effort(start: Load, last: Int, steps: Int) -> Int {
+// already, or it took ignoring the dates, the kiln is nearly full, and a full search for every
+// later date would take too long.
+fn effort(start: Load, last: Int, is_tight: Bool, steps: Int) -> Int {
   wanted = start.left().filter(pot => start.could_take(pot))
   if not wanted.any(pot => pot.rank() == last) { return 0 }
-  if wanted.any(pot => pot.promise is :due(_) and pot.rank() < last) { steps / 20 } else { steps }
+  is_full = is_tight or wanted.any(pot => pot.promise is :due(_) and pot.rank() < last)
+  if is_full { steps / 20 } else { steps }
 }
 
 fn Firing.starting_from(start: Load, steps: Int) -> Firing {
@@ -254,6 +257,24 @@ fn with_spare_shelves(load: Load) -> Load {
   }
 
   best
+}
+
+// Pots that are loaded date by date may not all go in, though they would if they were all `yes`. So
+// this tries that too, with the full `steps` that such a list would get. It isn't tried once a more
+// urgent pot has been left out, or every later date would cost a whole search.
+fn Firing.or_undated(self, last: Int, steps: Int) -> Firing {
+  load = @new_load
+  wanted = load.pots.filter(pot => load.could_take(pot))
+  left = load.left().filter(pot => load.could_take(pot))
+  if left.is_empty()
+      or left.any(pot => pot.rank() < last)
+      or not wanted.any(pot => pot.promise is :due(_) and pot.rank() < last)
+      or not load.kiln.has_space_for(wanted) {
+    return self
+  }
+
+  undated = @as_if_all(:yes, steps)
+  if is_better(undated, load) { Firing { ..self, new_load: undated } } else { self }
 }
 
 // The load that these pots would get if they all had this promise. The old module takes no notice

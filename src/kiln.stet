@@ -109,3 +109,15 @@ pub fn Kiln.misfit(self, pot: Pot) -> Misfit? {
   if pot.height + @gap > @height - @shelf_thickness { return :too_tall }
   none
 }
+
+// If this is false, no load has all of the pots. Each takes up a cylinder that includes the shelf
+// under it, the gap above it and half the gap around it, which may reach past the shelf's edge.
+pub fn Kiln.has_space_for(self, pots: [Pot]) -> Bool {
+  var space = (@shelf_diameter + @gap).pow(2) * @height
+  for pot in pots {
+    space -= (pot.diameter + @gap).pow(2) * (@shelf_thickness + pot.height + @gap)
+    if space < 0 { return false }
+  }
+
+  true
+}

@@ -1,4 +1,5 @@
 import math { tau }
+import ./samples { garage_kiln, pot }
 
 const example: Str = embed "../examples/kiln.json"
 
@@ -53,4 +54,9 @@ test "a stack needs its posts, its shelves and room under the lid" {
 test "posts of one height that are listed twice add up" {
   kiln = Kiln.parse(example.replace(`"height": 50,`, `"height": 150,`))
   expect kiln.posts_owned(150) == 7 and kiln.can_stack([150, 150])
+}
+
+test "there's space for a pot that fills the kiln exactly, and for nothing more" {
+  expect garage_kiln().has_space_for([pot(400, 545)])
+  expect not garage_kiln().has_space_for([pot(400, 545), pot(1, 1)])
 }

@@ -724,6 +724,7 @@ test "a promised pot is left out when that's the way to reach the minimum" {
 }
 
 test "a load that leaves out a promised pot still takes the others that fit" {
+  set_time_limit(120s)
   rows = """
     Dish,400,50,cone 6,2027-02-01,1
     Tile,100,10,cone 6,yes,2
