@@ -4,8 +4,8 @@ import ./load { Load, Plan, Spot, keeps_rules }
 import ./old_module { OldModule }
 import ./pots { Pot, Promise, yes_rank }
 import ./score {
-  MinFill, Score, bulk_fired, fired_of_rank, fires_nothing, is_big_enough, keeps_minimum, reaches,
-  is_better, is_level, is_no_worse, is_too_small, keeps_promises_as_well, unless_too_small,
+  MinFill, bulk_fired, could_reach, fired_of_rank, fires_nothing, is_big_enough, keeps_minimum,
+  reaches, is_better, is_level, is_no_worse, is_too_small, keeps_promises_as_well, unless_too_small,
 }
 import ./search { one_more_shelf, search }
 
@@ -335,7 +335,7 @@ fn Stage.or_fullest(take self, last: Int, steps: Int) -> Stage {
   wanted = load.pots.filter(pot => load.could_take(pot))
   if not wanted.any(pot => pot.rank() == last)
       or not wanted.any(pot => pot.is_promised())
-      or Score { bulk: wanted.sum(pot => pot.bulk()) }.percent_of(load.kiln) < min_fill {
+      or not could_reach(load.kiln, wanted, min_fill) {
     return self
   }
 

@@ -72,6 +72,17 @@ pub fn is_too_small(load: Load, min_fill: MinFill) -> Bool {
   percent_full(load) < min_fill
 }
 
+// The pots would be enough if they all went in. The sum stops there, since a list's can overflow.
+pub fn could_reach(kiln: Kiln, pots: [Pot], min_fill: MinFill) -> Bool {
+  var score = Score {}
+  for pot in pots {
+    if score.percent_of(kiln) >= min_fill { break }
+    score.add(pot)
+  }
+
+  score.percent_of(kiln) >= min_fill
+}
+
 // A load that's too small counts as firing nothing.
 pub fn unless_too_small(load: Load, min_fill: MinFill) -> Load {
   claim result.kiln == load.kiln

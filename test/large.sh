@@ -67,3 +67,12 @@ cat > giant.json <<END
 END
 printf '%s\n' $header vat,10000,9999,cone6,,2 tile,3000,1,cone6,yes,50 > giant.csv
 expect_every_pot giant.json giant.csv 52
+
+# A promised lid keeps out vats whose bulk, all told, is too much to work out as a percentage.
+{
+  printf '%s\n' $header lid,10000,1,cone6,2027-02-01, rod,1,9999,cone6,,
+  awk 'BEGIN { for (i = 0; i < 100; i++) print "vat,10000,9998,cone6,,1000" }'
+} > vats.csv
+sed 's/9223372036854775807/3/' giant.json > three.json
+"$PROGRAM" three.json vats.csv --min-fill 50 > out
+grep -q '^Space filled  *100%  *0%$' out
