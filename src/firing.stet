@@ -190,9 +190,8 @@ fn Stage.plan(kiln: Kiln, pots: [Pot], temperature: Str, steps: Int, min_fill: M
 
   if urgent.is_empty() {
     empty = Load.empty(kiln, pots, temperature)
-    return Firing.starting_from(empty, steps)
-      .held_to(min_fill, empty, steps)
-      .or_fullest(last, steps)
+    firing = Firing.starting_from(empty, steps)
+    return firing.held_to(min_fill, empty, steps).or_fullest(firing, last, steps)
   }
 
   alone = Stage.plan(kiln, urgent, temperature, steps, min_fill)
@@ -202,7 +201,7 @@ fn Stage.plan(kiln: Kiln, pots: [Pot], temperature: Str, steps: Int, min_fill: M
   stage_steps = effort(start, last, alone.is_tight, steps)
   by_date = Firing.starting_from(start, stage_steps)
   firing = by_date.or_undated(last, steps)
-  stage = firing.held_to(min_fill, urgent_load, stage_steps).or_fullest(last, steps)
+  stage = firing.held_to(min_fill, urgent_load, stage_steps).or_fullest(firing, last, steps)
   prove keeps_promises_as_well(stage.firing.new_load, alone.firing.new_load, yes_rank)
   Stage { ..stage, is_tight: alone.is_tight or is_better(firing.new_load, by_date.new_load) }
 }
@@ -328,7 +327,8 @@ fn improved(load: Load, steps: Int, min_fill: MinFill) -> Load {
 // If nothing would be fired, it may be promised pots that keep the load small. So this starts again
 // from the load that the pots would get with no promises, if that's big enough. It gets the full
 // `steps`, as that list would. With no pot of rank `last` to load, the stage before has tried it.
-fn Stage.or_fullest(take self, last: Int, steps: Int) -> Stage {
+// `unheld` still has the old load that was too small, which a spare shelf may make big enough.
+fn Stage.or_fullest(take self, unheld: Firing, last: Int, steps: Int) -> Stage {
   (load, min_fill) = (@firing.new_load, @firing.min_fill)
   if load.shelves_used() > 0 { return self }
 
@@ -339,7 +339,7 @@ fn Stage.or_fullest(take self, last: Int, steps: Int) -> Stage {
     return self
   }
 
-  fullest = @firing.as_if_all(:no, steps)
+  fullest = unheld.as_if_all(:no, steps)
   if is_too_small(fullest, min_fill) { return self }
   Stage { ..self, firing: Firing { ..@firing, new_load: improved(fullest, steps, min_fill) } }
 }

@@ -229,15 +229,34 @@ test "a minimum holds back just the loads that are under it" (seed: u32) {
 
 fn all_with(promise: Promise, pots: [Pot]) -> List<Pot> { pots.map(pot => Pot { ..pot, promise }) }
 
+// A kiln with shelves and posts to spare, and many low pots that could use them.
+fn crowd_with_furniture(edit rng: random.Rng) -> (Kiln, List<Pot>) {
+  (height, shelves, posts) = (rng.between(300, 900), rng.between(2, 8), garage_kiln().posts)
+  kiln = Kiln { ..random_kiln(edit rng), height, shelves, posts }
+  small = List.filled(rng.below(40), pot(rng.between(40, 100), rng.between(5, 60)))
+  (kiln, with_dates(random_pots(edit rng) + small, edit rng))
+}
+
 // The minimum is as high as the pots can be expected to reach.
 test "promises never hold back pots that get a big enough load without them" (seed: u32) {
   set_time_limit(120s)
   var rng = random.new(seed)
-  kiln = random_kiln(edit rng)
-  pots = with_dates(random_pots(edit rng), edit rng)
+  (kiln, pots) = if rng.chance(0.5) {
+    crowd_with_furniture(edit rng)
+  } else {
+    (random_kiln(edit rng), with_dates(random_pots(edit rng), edit rng))
+  }
+
   steps = if rng.chance(0.5) { 0 } else { 1000 }
   min_fill = percent_full(Firing.at(kiln, all_with(:no, pots), "cone 6", steps).new_load)
   expect percent_full(Firing.at(kiln, pots, "cone 6", steps, min_fill).new_load) >= min_fill
+}
+
+test "promises don't hold back pots whose old load is only big enough with a spare shelf" {
+  var rng = random.new(each(103, 147))
+  (kiln, pots) = crowd_with_furniture(edit rng)
+  min_fill = percent_full(Firing.at(kiln, all_with(:no, pots), "cone 6", 0).new_load)
+  expect percent_full(Firing.at(kiln, pots, "cone 6", 0, min_fill).new_load) >= min_fill
 }
 
 // The pots are a full load, so they only just go in. The groups are taken in order of urgency, for
@@ -292,10 +311,7 @@ fn kept_from_a_spare_shelf(load: Load) -> List<Size> {
 test "no pot waits that one more shelf would hold, whichever plan wins" (seed: u32) {
   set_time_limit(120s)
   var rng = random.new(seed)
-  (height, shelves, posts) = (rng.between(300, 900), rng.between(2, 8), garage_kiln().posts)
-  kiln = Kiln { ..random_kiln(edit rng), height, shelves, posts }
-  small = List.filled(rng.below(40), pot(rng.between(40, 100), rng.between(5, 60)))
-  pots = with_dates(random_pots(edit rng) + small, edit rng)
+  (kiln, pots) = crowd_with_furniture(edit rng)
   steps = if rng.chance(0.5) { 0 } else { 1000 }
   min_fill = if rng.chance(0.5) { 0 } else { rng.between(1, 30) }
   load = Firing.at(kiln, pots, "cone 6", steps, min_fill).new_load
