@@ -222,12 +222,17 @@ fn effort(start: Load, last: Int, is_tight: Bool, steps: Int) -> Int {
   if is_full { steps / 20 } else { steps }
 }
 
+spec fn is_for_same_pots(load: Load, other: Load) -> Bool {
+  load.kiln == other.kiln and load.pots == other.pots and load.temperature == other.temperature
+}
+
 fn Firing.starting_from(start: Load, steps: Int) -> Firing {
   claim if succeeds {
     result.new_load.kiln == start.kiln
       and result.new_load.pots == start.pots
       and result.new_load.temperature == start.temperature
       and is_no_worse(result.new_load, start)
+      and result.min_fill == 0
   }
 
   (kiln, pots, temperature) = (start.kiln, start.pots[..], start.temperature[..])
@@ -240,6 +245,10 @@ fn Firing.starting_from(start: Load, steps: Int) -> Firing {
 // The best of `start`, what the search makes of it, and the old module's load, with any spare
 // shelves filled.
 fn best_from(start: Load, old_load: Load?, steps: Int) -> Load {
+  proved require if old_load is some(rival) { is_for_same_pots(rival, start) }
+  claim is_for_same_pots(result, start) and is_no_worse(result, start)
+  claim if old_load is some(rival) { is_no_worse(result, rival) }
+
   var best = checked(start, search(start, steps))
   if is_better(start, best) { best = start }
   if old_load is some(rival) and is_better(rival, best) { best = rival }
@@ -248,8 +257,12 @@ fn best_from(start: Load, old_load: Load?, steps: Int) -> Load {
 
 // The search may run out of steps before it tries another shelf, and the old module may leave one.
 fn with_spare_shelves(load: Load) -> Load {
+  claim is_for_same_pots(result, load) and is_no_worse(result, load)
+
   var best = load
   while one_more_shelf(best) is some(plan) {
+    invariant is_for_same_pots(best, load) and is_no_worse(best, load)
+
     taller = checked(best, plan)
     if not is_better(taller, best) { panic("a shelf is only added with pots on it") }
     best = taller
@@ -262,6 +275,10 @@ fn with_spare_shelves(load: Load) -> Load {
 // this tries that too, with the full `steps` that such a list would get. It isn't tried once a more
 // urgent pot has been left out, or every later date would cost a whole search.
 fn Firing.or_undated(self, last: Int, steps: Int) -> Firing {
+  proved require @min_fill == 0
+  claim is_for_same_pots(result.new_load, @new_load) and is_no_worse(result.new_load, @new_load)
+  claim result.old_load == @old_load
+
   load = @new_load
   wanted = load.pots.filter(pot => load.could_take(pot))
   left = load.left().filter(pot => load.could_take(pot))
@@ -279,6 +296,8 @@ fn Firing.or_undated(self, last: Int, steps: Int) -> Firing {
 // The load that these pots would get if they all had this promise. The old module takes no notice
 // of promises, so it isn't asked again.
 fn Firing.as_if_all(self, promise: Promise, steps: Int) -> Load {
+  claim is_for_same_pots(result, @new_load)
+
   alike = @new_load.pots.map(pot => Pot { ..pot, promise })
   start = Load.empty(@new_load.kiln, alike, @new_load.temperature)
   found = best_from(start, @old_load.map(load => relisted(load, alike)), steps)
@@ -320,6 +339,9 @@ fn Firing.held_to(self, min_fill: MinFill, urgent_load: Load, steps: Int) -> Sta
 
 // The best that the search makes of a load that's big enough, without making it too small.
 fn improved(load: Load, steps: Int, min_fill: MinFill) -> Load {
+  claim is_for_same_pots(result, load) and is_no_worse(result, load)
+  claim result == load or is_big_enough(result, min_fill)
+
   found = with_spare_shelves(checked(load, search(load, steps, min_fill)))
   if is_better(load, found) or is_too_small(found, min_fill) { load } else { found }
 }
@@ -329,6 +351,11 @@ fn improved(load: Load, steps: Int, min_fill: MinFill) -> Load {
 // `steps`, as that list would. With no pot of rank `last` to load, the stage before has tried it.
 // `unheld` still has the old load that was too small, which a spare shelf may make big enough.
 fn Stage.or_fullest(take self, unheld: Firing, last: Int, steps: Int) -> Stage {
+  proved require is_for_same_pots(unheld.new_load, @firing.new_load)
+  claim is_for_same_pots(result.firing.new_load, @firing.new_load)
+    and is_no_worse(result.firing.new_load, @firing.new_load)
+  claim result.firing.old_load == @firing.old_load and result.firing.min_fill == @firing.min_fill
+
   (load, min_fill) = (@firing.new_load, @firing.min_fill)
   if load.shelves_used() > 0 { return self }
 
@@ -340,7 +367,7 @@ fn Stage.or_fullest(take self, unheld: Firing, last: Int, steps: Int) -> Stage {
   }
 
   fullest = unheld.as_if_all(:no, steps)
-  if is_too_small(fullest, min_fill) { return self }
+  if is_too_small(fullest, min_fill) or not is_better(fullest, load) { return self }
   Stage { ..self, firing: Firing { ..@firing, new_load: improved(fullest, steps, min_fill) } }
 }
 
