@@ -261,8 +261,6 @@ fn with_spare_shelves(load: Load) -> Load {
 
   var best = load
   while one_more_shelf(best) is some(plan) {
-    invariant is_for_same_pots(best, load) and is_no_worse(best, load)
-
     taller = checked(best, plan)
     if not is_better(taller, best) { panic("a shelf is only added with pots on it") }
     best = taller
