@@ -34,6 +34,11 @@ test "lines that end in two CRs, as all but a list's last may, end in one" {
   expect rest("{header}\r\r\nMug,9,9,6,,5\r\r\n\n", [4]) == "{header}\r\nMug,9,9,6,,4\r\n"
 }
 
+test "a list with two byte-order marks before a quote keeps both" {
+  file = "\u{feff}\u{feff}\"note\",{header}\n,Mug,9,9,6,,5\n"
+  expect rest(file, [4]) == file.replace(",5", ",4")
+}
+
 const notes: List<Text> = ["", " x ", "a,b", "a;b|c\td", "\"", "a\n,\nb", "\r\n", "=1+1", "é"]
 const blanks: List<Text> = ["", "", "\n", "  \r\n", ",,\n"]
 
