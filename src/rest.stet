@@ -28,7 +28,7 @@ fn rewritten(file: Str, waiting: [Pot]) -> Text {
   mark = if file.starts_with(byte_order_mark) { byte_order_mark } else { "" }
   ending = if lines[0].ends_with("\r") { "\r\n" } else { "\n" }
   writer = csv.Writer.for_programs(rows.separator)
-  csv.with_changes("{mark}{kept.join(ending)}{ending}", writer, changes)
+  mark + csv.with_changes("{kept.join(ending)}{ending}", writer, changes)
 }
 
 // The row that starts on a line, counting from 1, without its ending. It goes on while a quote is
