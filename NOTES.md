@@ -5,7 +5,8 @@
   place?** We took it not to. The pots are tried as if they were all `yes` date by date, since rule 5
   needs that, and the tries stop once one has left a pot out. Very rarely the search misses a load for
   the earlier dates' pots, and would have found one for the whole list. Then pots wait that go in as
-  `yes`. Going on would cost up to a second for each later date.
+  `yes`. That happened once in 597 tries on full loads, and never with only five dates. Going on would
+  cost up to a second for each later date.
 
 ## Rules that must always hold
 1. No pot is closer than the gap to another pot, a post, the shelf above it or the lid, and none

@@ -206,21 +206,22 @@ They say what's true of any plan that's printed. That a run ends with a plan is 
 - That no pot waits that one more shelf would hold.
 - The search: that its plans pass the check, that its best one is used, and how good they are. It's
   compared with trying every stack on small cases, with and without a minimum, and has to find tall
-  stacks that are known to fit.
-  A better load may exist, even one with more promised pots, so "no room" means that the search found
-  none. After a dated pot has found no room, or it took ignoring the dates to find some, the search
-  spends a twentieth as long on each less urgent group.
+  stacks that are known to fit. A better load may exist, even one with more promised pots, so "no
+  room" means that the search found none. After a dated pot has found no room, or it took ignoring the
+  dates to find some, the search spends a twentieth as long on each less urgent group.
 - That pots which all go in as `yes` all go in with dates too. This needs the pots up to each date to
   go in as `yes` as well, which the search very rarely misses (see NOTES.md).
 - Reading the files and the options, including which labels count as one temperature, and that ditto
   marks swallow no whole row.
 - That a tie between temperatures goes to the first.
 - All of the Python. The original module wasn't supplied, so legacy/kiln_loader.py is written from
-  its description. To use the original, call it from src/old_module.py.
+  its description. To use the original, call it from src/old_module.py. It's taken to pay no heed to
+  promises.
 
 ## The code
 src/load.stet has the rules. src/search.stet proposes a plan, by editing a src/draft.stet with places
 from src/packing.stet. src/firing.stet sets it beside the old module's, first for the earliest date's
-pots alone, and then adding each less urgent group, and holds both to the minimum. src/report.stet and
-src/sketch.stet print it, and src/rest.stet writes what's left. src/schedule.stet repeats that, and
-src/timetable.stet prints it.
+pots alone, and then adding each less urgent group, and holds both to the minimum. At each step it
+fills any spare shelves, and may also try the pots without their dates, or without their promises.
+src/report.stet and src/sketch.stet print it, and src/rest.stet writes what's left. src/schedule.stet
+repeats that, and src/timetable.stet prints it.
