@@ -20,7 +20,7 @@ Each different date adds up to a second or so, and a few seconds in a list of th
 dates don't all go in, they're also tried as if they were all `yes`, which can double the time.
 
 The best load has the most pots of the earliest date, then of the next, and so on, then the most
-`yes` pots, and then fills the most space. No pot is left out of a load if one more shelf, slid under
+`yes` pots, then fills the most space, and then has the most pots. No pot is left out of a load if one more shelf, slid under
 the others on posts that are free, would hold it. The first example prints where the posts stand, four
 shelves like this one, and then the comparison:
 
@@ -210,7 +210,8 @@ They say what's true of any plan that's printed. That a run ends with a plan is 
   room" means that the search found none. After a dated pot has found no room, or it took ignoring the
   dates to find some, the search spends a twentieth as long on each less urgent group.
 - That pots which all go in as `yes` all go in with dates too. This needs the pots up to each date to
-  go in as `yes` as well, which the search very rarely misses (see NOTES.md).
+  go in as `yes` as well, which the search very rarely misses. Trying on after a miss would cost
+  a whole search for each later date, so pots then wait that would go in as `yes`.
 - Reading the files and the options, including which labels count as one temperature, and that ditto
   marks swallow no whole row.
 - That a tie between temperatures goes to the first.
