@@ -7,6 +7,7 @@ import ./pots { Pot, Promise }
 
 pub const kiln_file: Str = embed "../examples/kiln.json"
 pub const pots_file: Str = embed "../examples/pots.csv"
+pub const header = "name,diameter,height,temperature,promised,count\n"
 
 pub fn garage_kiln() -> Kiln {
   Kiln.parse(kiln_file) catch _ { panic("the example is valid") }
