@@ -47,6 +47,44 @@ test "a pot of any date is promised, and its label gives the date" {
 
 // Reading the list
 
+test "a spreadsheet's list with tabs is read, and a tie between its temperatures goes to the first" {
+  lines = [
+    "\u{feff}Count\tName\tGlaze\tHeight\tDiameter\tTemperature\tPromised",
+    "1\tCup\tash\t100\t100\tCone 06\tNo",
+    "\t\t\t\t\t\t",
+    "\tMug\t\t100\t100\tcone 6\t",
+    "1\tBeaker\t\t100\t100\t CONE  6 \t",
+    "",
+    "1\tPot\t\t100\t100\tcone 06\t",
+    "1\tTile\t\t10\t100\tcone6\t",
+  ]
+  expect printed("--from|2027-02-01", lines.join("\r\n") + "\r\n") == """
+    Firing 1 on 2027-02-01, at cone 06: 2% full.
+    No.  Pot  Count
+      1  Cup      1
+      4  Pot      1
+
+    Firing 2 on 2027-02-08, at cone 6: 2% full.
+    No.  Pot     Count
+      2  Mug         1
+      3  Beaker      1
+
+    Firing 3 on 2027-02-15, at cone6: 0% full.
+    No.  Pot   Count
+      5  Tile      1
+
+                           New plan  Old plan
+    Firings                       3         3
+    Pots fired                    5         5
+    Pots fired late               0         0
+    Pots waiting                  0         0
+    Promised pots waiting         0         0
+
+    Nothing is left for next time.
+
+    """
+}
+
 test "a list with semicolons may have an address of several lines" {
   list = """
     name;diameter;height;temperature;promised;count;notes
@@ -100,6 +138,12 @@ test "a mistake in the input exits with 2, and names the file" {
   refuses("kiln|typo", 2, "typo: height: must be a whole number, on line 2")
   refuses("kiln|empty", 2, "empty: it lists no pots")
   refuses("kiln|pots|-t|6", 2, "no pot fires at 6, and the list has: cone 6, cone 06")
+}
+
+test "a list with bars that lacks a column is told which" {
+  list = "name|diameter|height|temperature|promised|amount\nMug|105|88|cone 6||2\n"
+  Fs.files["list"] = copy list.bytes
+  refuses("kiln|list", 2, "list: the first line has no heading for the column count")
 }
 
 test "two ditto marks get the list refused, and don't make a pot vanish" {

@@ -161,6 +161,27 @@ test "a schedule ends when every load is too small" {
     """
 }
 
+test "a schedule with no firings gives the minimum or --temperature as each pot's reason" {
+  rows = """
+    Mug,105,88,cone 6,2027-02-01,3
+    Tile,50,10,cone 04,,1
+    """
+  expect printed("--from|2027-02-01|--min-fill|20|-t|cone 6", header + rows) == """
+                           New plan  Old plan
+    Firings                       0         0
+    Pots fired                    0         0
+    Pots fired late               0         0
+    Pots waiting                  4         4
+    Promised pots waiting         3         3
+
+    Left for next time
+    No.  Pot                   Why               New plan  Old plan
+      1  Mug (due 2027-02-01)  load too small           3         3
+      2  Tile                  fires at cone 04         1         1
+
+    """
+}
+
 test "a schedule that reaches its limit doesn't blame the minimum" {
   rows = """
     Tile,50,10,cone 04,yes,1

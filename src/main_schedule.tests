@@ -1,5 +1,5 @@
 // The whole command, with --from.
-import ./main { printed, shelves }
+import ./main { printed, refuses, shelves }
 import ./samples { header }
 
 with main
@@ -120,7 +120,64 @@ test "a bad date or number, or options that don't go together, exit with 2" {
   expect shelves("kiln|pots|{options}") == 2 and Stdout.out == "" and not Fs.files.has("rest")
 }
 
+test "a schedule whose second firing would be after the year 9999 is refused" {
+  Fs.files["urns"] = concat([header, "Urn,400,500,cone 6,,2\n"])
+  refuses("kiln|urns|--from|9999-12-25", 2, "--from: the firings would go past the year 9999")
+}
+
 // Which pots each firing takes
+
+test "eight posts of one height, listed as five and three, hold up two shelves" {
+  kiln = """
+    \{"height": 570, "shelf_diameter": 400, "shelf_thickness": 15, "shelves": 4, "gap": 10,
+      "post_diameter": 35, "posts": [\{"height": 100, "count": 5}, \{"height": 100, "count": 3}]}
+    """
+  Fs.files["kiln"] = copy kiln.bytes
+  expect printed("--from|2027-02-01", "{header}Bowl,300,90,cone 6,,4\n") == """
+    Firing 1 on 2027-02-01, at cone 6: 27% full.
+    No.  Pot   Count
+      1  Bowl      3
+
+    Firing 2 on 2027-02-08, at cone 6: 9% full.
+    No.  Pot   Count
+      1  Bowl      1
+
+                           New plan  Old plan
+    Firings                       2         2
+    Pots fired                    4         4
+    Pots fired late               0         0
+    Pots waiting                  0         0
+    Promised pots waiting         0         0
+
+    Nothing is left for next time.
+
+    """
+}
+
+test "two promised egg cups go ahead of one promised urn" {
+  rows = """
+    Urn,400,545,cone 6,yes,1
+    Egg cup,40,40,cone 6,yes,2
+    """
+  expect printed("--from|2027-02-01|--firings|1", header + rows) == """
+    Firing 1 on 2027-02-01, at cone 6: 0% full.
+    No.  Pot                 Count
+      2  Egg cup (promised)      2
+
+                           New plan  Old plan
+    Firings                       1         1
+    Pots fired                    2         1
+    Pots fired late               0         0
+    Pots waiting                  1         2
+    Promised pots waiting         1         2
+
+    Left for next time
+    No.  Pot                 Why      New plan  Old plan
+      1  Urn (promised)      no room         1         0
+      2  Egg cup (promised)  no room         0         2
+
+    """
+}
 
 test "a jar doesn't make an urn late, by sharing the kiln with a cup that's due later" {
   rows = """

@@ -19,10 +19,9 @@ expect_text() {
   grep -qF -- "$2" "$1" || { echo "expected '$2' in $1, but got: $(cat "$1")"; exit 1; }
 }
 
+# The example's whole page, with every pot's place. Any change to the search is likely to move some.
 expect_exit 0 "$PROGRAM" "$examples/kiln.json" "$examples/pots.csv"
-expect_text out 'Fire at cone 6'
-grep -q '^Promised pots waiting  *0  *1$' out
-grep -q '^Space filled  *37%  *30%$' out
+diff "$examples/page.txt" out
 
 # The same input gives the same plan.
 mv out first
