@@ -22,7 +22,7 @@ pub fn Draft.empty() -> Draft { Draft { post_heights: [], shelves: [Shelf {}] } 
 
 pub fn Draft.of(load: Load) -> Draft {
   var shelves = List.filled(load.shelf_count(), Shelf {})
-  for i, pot in load.pots {
+  for i, pot in load.batch.pots {
     spot = load.plan.spots[i] else continue
     circle = Circle { center: spot.center, diameter: pot.diameter }
     shelves[spot.shelf].placed.push(Placed { pot: i, height: pot.height, circle })

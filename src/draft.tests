@@ -1,7 +1,7 @@
 import random
 import ./geometry { middle }
 import ./load { Load }
-import ./samples { garage_kiln, pot, random_kiln, random_pots }
+import ./samples { at_cone_6, garage_kiln, pot, random_kiln, random_pots }
 
 fn Draft.fill_in_order(edit self, kiln: Kiln, pots: [Pot]) {
   queue: List<Size> = List.filled_by(pots.size, i => i)
@@ -69,7 +69,7 @@ test "the rules hold after any edits, and the plan loses no pot" (seed: u32, edi
     }
 
     draft.fill_in_order(kiln, pots)
-    load = Load.checked(kiln, pots, "cone 6", draft.plan(pots.size))
+    load = Load.checked(at_cone_6(kiln, pots), draft.plan(pots.size))
     expect load.map(valid => Score.of(valid)) == draft.score(pots)
   }
 }

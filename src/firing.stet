@@ -1,4 +1,5 @@
 // The new load for the next firing, beside the one that the old module would have made.
+import ./batch { Batch }
 import ./kiln { Kiln }
 import ./load { Load, Plan, Spot, keeps_rules }
 import ./old_module { OldModule }
@@ -18,9 +19,7 @@ pub type Firing {
 }
   claim keeps_minimum(@new_load, @min_fill)
   claim if @old_load is some(old_load) {
-    old_load.kiln == @new_load.kiln
-      and old_load.pots == @new_load.pots
-      and old_load.temperature == @new_load.temperature
+    old_load.batch == @new_load.batch
       and is_no_worse(@new_load, old_load)
       and keeps_minimum(old_load, @min_fill)
   }
@@ -28,109 +27,88 @@ pub type Firing {
 // The old module's objections to the new plan. Since a Load keeps the rules, the two checks differ.
 pub data Vetoed { problems: List<Text> }
 
-pub fn Firing.at(
-  kiln: Kiln,
-  pots: [Pot],
-  temperature: Str,
-  steps: Int,
-  min_fill: MinFill = 0,
-) -> Firing {
+pub fn Firing.at(batch: Batch, steps: Int, min_fill: MinFill = 0) -> Firing {
   claim if succeeds {
-    result.new_load.kiln == kiln
-      and result.new_load.pots == pots
-      and result.new_load.temperature == temperature
-      and result.min_fill == min_fill
+    result.new_load.batch == batch and result.min_fill == min_fill
   }
 
   // The old check passed this plan, and was told of the real kiln, posts and pots.
   claim if succeeds {
-    OldModule.check_clearances(kiln, kiln.post_circles(), pots, result.new_load.plan) returned []
+    OldModule.check_clearances(
+      batch.kiln,
+      batch.kiln.post_circles(),
+      batch.pots,
+      result.new_load.plan,
+    ) returned []
   }
 
-  claim if succeeds { has_old_plan(result, kiln, pots, temperature) }
+  claim if succeeds { has_old_plan(result, batch) }
 
   // Less urgent pots never cost more urgent ones a place. The second claim says that the first
   // one's measure is the very load that a list of just the urgent pots gets.
   claim if succeeds {
-    matches_urgent_alone(result.new_load, kiln, pots, temperature, steps, min_fill)
+    matches_urgent_alone(result.new_load, batch, steps, min_fill)
   }
 
   claim if succeeds {
-    any Stage.plan(
-      asked_kiln, asked_pots, asked_temperature, asked_steps, asked_fill,
-    ) returned stage {
-      asked_kiln == kiln
-        and asked_pots == pots
-        and asked_temperature == temperature
-        and asked_steps == steps
-        and asked_fill == min_fill
-        and stage.firing == result
+    any Stage.plan(asked, asked_steps, asked_fill) returned stage {
+      asked == batch and asked_steps == steps and asked_fill == min_fill and stage.firing == result
     }
   }
 
-  firing = Stage.plan(kiln, pots, temperature, steps, min_fill).firing
-  problems = OldModule.check_clearances(kiln, kiln.post_circles(), pots, firing.new_load.plan)
+  firing = Stage.plan(batch, steps, min_fill).firing
+  problems = OldModule.check_clearances(
+    batch.kiln,
+    batch.kiln.post_circles(),
+    batch.pots,
+    firing.new_load.plan,
+  )
   if not problems.is_empty() { fail Vetoed { problems } }
   firing
 }
 
 // The old load is the old module's plan for these pots, and is left out only if it breaks a rule.
 // It's emptied only if it's too small.
-spec fn has_old_plan(firing: Firing, kiln: Kiln, pots: [Pot], temperature: Str) -> Bool {
+spec fn has_old_plan(firing: Firing, batch: Batch) -> Bool {
   any OldModule.tallest_first(
     asked_kiln, asked_posts, asked_pots, asked_temperature,
   ) returned plan {
-    asked_kiln == kiln
-      and asked_posts == kiln.post_circles()
-      and asked_pots == pots
-      and asked_temperature == temperature
+    Batch { kiln: asked_kiln, pots: asked_pots, temperature: asked_temperature } == batch
+      and asked_posts == batch.kiln.post_circles()
       and if firing.old_load is some(old_load) {
-        keeps_rules(kiln, pots, temperature, plan)
-          and if reaches(kiln, pots, plan, firing.min_fill) {
+        keeps_rules(batch, plan)
+          and if reaches(batch, plan, firing.min_fill) {
             old_load.plan == plan
           } else {
             fires_nothing(old_load)
           }
       } else {
-        not keeps_rules(kiln, pots, temperature, plan)
+        not keeps_rules(batch, plan)
       }
   }
 }
 
 // For each promise, the pots up to there were planned by themselves at this temperature, and `load`
 // does as well by them.
-spec fn matches_urgent_alone(
-  load: Load,
-  kiln: Kiln,
-  pots: [Pot],
-  temperature: Str,
-  steps: Int,
-  min_fill: MinFill,
-) -> Bool {
-  every pot in pots {
+spec fn matches_urgent_alone(load: Load, batch: Batch, steps: Int, min_fill: MinFill) -> Bool {
+  every pot in batch.pots {
     if pot.is_promised() {
-      matches_alone(load, kiln, up_to(pots, pot.rank()), temperature, steps, min_fill, pot.rank())
+      matches_alone(
+        load,
+        Batch { ..batch, pots: up_to(batch.pots, pot.rank()) },
+        steps,
+        min_fill,
+        pot.rank(),
+      )
     }
   }
 }
 
 spec fn up_to(pots: [Pot], last: Int) -> [Pot] { pots.filter(pot => pot.rank() <= last) }
 
-spec fn matches_alone(
-  load: Load,
-  kiln: Kiln,
-  urgent: [Pot],
-  temperature: Str,
-  steps: Int,
-  min_fill: MinFill,
-  last: Int,
-) -> Bool {
-  any Stage.plan(
-    asked_kiln, asked_pots, asked_temperature, asked_steps, asked_fill,
-  ) returned alone {
-    asked_kiln == kiln
-      and asked_pots == urgent
-      and asked_temperature == temperature
+spec fn matches_alone(load: Load, urgent: Batch, steps: Int, min_fill: MinFill, last: Int) -> Bool {
+  any Stage.plan(asked, asked_steps, asked_fill) returned alone {
+    asked == urgent
       and asked_steps == steps
       and asked_fill == min_fill
       and keeps_promises_as_well(load, alone.firing.new_load, last)
@@ -141,32 +119,25 @@ spec fn matches_alone(
 // kept even if it's too small, since less urgent pots may yet fill it. `is_tight` says that this
 // stage or an earlier one did better by ignoring the dates.
 type Stage { firing: Firing, unlimited: Load, is_tight: Bool = false }
-  claim @unlimited.kiln == @firing.new_load.kiln
-    and @unlimited.pots == @firing.new_load.pots
-    and @unlimited.temperature == @firing.new_load.temperature
+  claim @unlimited.batch == @firing.new_load.batch
 
   // A load that's big enough is never held back.
   claim if is_big_enough(@unlimited, @firing.min_fill) { is_no_worse(@firing.new_load, @unlimited) }
 
 // All but the least urgent pots are planned first, just as if they were the whole list, and the
 // rest can then only add to that.
-fn Stage.plan(kiln: Kiln, pots: [Pot], temperature: Str, steps: Int, min_fill: MinFill) -> Stage {
+fn Stage.plan(batch: Batch, steps: Int, min_fill: MinFill) -> Stage {
   claim if succeeds {
-    result.firing.new_load.kiln == kiln
-      and result.firing.new_load.pots == pots
-      and result.firing.new_load.temperature == temperature
-      and result.firing.min_fill == min_fill
+    result.firing.new_load.batch == batch and result.firing.min_fill == min_fill
   }
 
-  claim if succeeds { has_old_plan(result.firing, kiln, pots, temperature) }
+  claim if succeeds { has_old_plan(result.firing, batch) }
   claim if succeeds {
-    every pot in pots {
-      if up_to(pots, pot.rank()) != pots {
+    every pot in batch.pots {
+      if up_to(batch.pots, pot.rank()) != batch.pots {
         matches_alone(
           result.firing.new_load,
-          kiln,
-          up_to(pots, pot.rank()),
-          temperature,
+          Batch { ..batch, pots: up_to(batch.pots, pot.rank()) },
           steps,
           min_fill,
           pot.rank(),
@@ -175,6 +146,7 @@ fn Stage.plan(kiln: Kiln, pots: [Pot], temperature: Str, steps: Int, min_fill: M
     }
   }
 
+  pots = batch.pots[..]
   last = pots.map(pot => pot.rank()).max() else 0
   urgent = pots.filter(pot => pot.rank() < last)
   prove every pot in pots { pot.rank() <= last }
@@ -189,14 +161,14 @@ fn Stage.plan(kiln: Kiln, pots: [Pot], temperature: Str, steps: Int, min_fill: M
   }
 
   if urgent.is_empty() {
-    empty = Load.empty(kiln, pots, temperature)
+    empty = Load.empty(batch)
     firing = Firing.starting_from(empty, steps)
     return firing.held_to(min_fill, empty, steps).or_fullest(firing, last, steps)
   }
 
-  alone = Stage.plan(kiln, urgent, temperature, steps, min_fill)
-  start = among_all_pots(alone.unlimited, pots, last)
-  urgent_load = among_all_pots(alone.firing.new_load, pots, last)
+  alone = Stage.plan(Batch { ..batch, kiln: copy batch.kiln, pots: urgent }, steps, min_fill)
+  start = among_all_pots(alone.unlimited, batch, last)
+  urgent_load = among_all_pots(alone.firing.new_load, batch, last)
   prove is_big_enough(urgent_load, min_fill) == is_big_enough(alone.firing.new_load, min_fill)
   stage_steps = effort(start, last, alone.is_tight, steps)
   by_date = Firing.starting_from(start, stage_steps)
@@ -216,28 +188,23 @@ proof fn up_to_is_among_urgent(pots: [Pot], last: Int, rank: Int) {
 // already, or it took ignoring the dates, the kiln is nearly full, and a full search for every
 // later date would take too long.
 fn effort(start: Load, last: Int, is_tight: Bool, steps: Int) -> Int {
-  wanted = start.left().filter(pot => start.could_take(pot))
+  wanted = start.left().filter(pot => start.batch.could_load(pot))
   if not wanted.any(pot => pot.rank() == last) { return 0 }
   is_full = is_tight or wanted.any(pot => pot.promise is :due(_) and pot.rank() < last)
   if is_full { steps / 20 } else { steps }
 }
 
-spec fn is_for_same_pots(load: Load, other: Load) -> Bool {
-  load.kiln == other.kiln and load.pots == other.pots and load.temperature == other.temperature
-}
-
 fn Firing.starting_from(start: Load, steps: Int) -> Firing {
   claim if succeeds {
-    result.new_load.kiln == start.kiln
-      and result.new_load.pots == start.pots
-      and result.new_load.temperature == start.temperature
+    result.new_load.batch == start.batch
       and is_no_worse(result.new_load, start)
       and result.min_fill == 0
   }
 
-  (kiln, pots, temperature) = (start.kiln, start.pots[..], start.temperature[..])
-  old_plan = OldModule.tallest_first(kiln, kiln.post_circles(), pots, temperature)
-  old_load = Load.checked(kiln, pots, temperature, old_plan)
+  batch = start.batch
+  old_plan =
+    OldModule.tallest_first(batch.kiln, batch.kiln.post_circles(), batch.pots, batch.temperature)
+  old_load = Load.checked(batch, old_plan)
 
   Firing { new_load: best_from(start, old_load, steps), old_load, min_fill: 0 }
 }
@@ -245,8 +212,8 @@ fn Firing.starting_from(start: Load, steps: Int) -> Firing {
 // The best of `start`, what the search makes of it, and the old module's load, with any spare
 // shelves filled.
 fn best_from(start: Load, old_load: Load?, steps: Int) -> Load {
-  proved require if old_load is some(rival) { is_for_same_pots(rival, start) }
-  claim is_for_same_pots(result, start) and is_no_worse(result, start)
+  proved require if old_load is some(rival) { rival.batch == start.batch }
+  claim result.batch == start.batch and is_no_worse(result, start)
   claim if old_load is some(rival) { is_no_worse(result, rival) }
 
   var best = checked(start, search(start, steps))
@@ -257,7 +224,7 @@ fn best_from(start: Load, old_load: Load?, steps: Int) -> Load {
 
 // The search may run out of steps before it tries another shelf, and the old module may leave one.
 fn with_spare_shelves(load: Load) -> Load {
-  claim is_for_same_pots(result, load) and is_no_worse(result, load)
+  claim result.batch == load.batch and is_no_worse(result, load)
 
   var best = load
   while one_more_shelf(best) is some(plan) {
@@ -274,16 +241,16 @@ fn with_spare_shelves(load: Load) -> Load {
 // urgent pot has been left out, or every later date would cost a whole search.
 fn Firing.or_undated(self, last: Int, steps: Int) -> Firing {
   proved require @min_fill == 0
-  claim is_for_same_pots(result.new_load, @new_load) and is_no_worse(result.new_load, @new_load)
+  claim result.new_load.batch == @new_load.batch and is_no_worse(result.new_load, @new_load)
   claim result.old_load == @old_load
 
   load = @new_load
-  wanted = load.pots.filter(pot => load.could_take(pot))
-  left = load.left().filter(pot => load.could_take(pot))
+  wanted = load.batch.pots.filter(pot => load.batch.could_load(pot))
+  left = load.left().filter(pot => load.batch.could_load(pot))
   if left.is_empty()
       or left.any(pot => pot.rank() < last)
       or not wanted.any(pot => pot.promise is :due(_) and pot.rank() < last)
-      or not load.kiln.has_space_for(wanted) {
+      or not load.batch.kiln.has_space_for(wanted) {
     return self
   }
 
@@ -294,33 +261,28 @@ fn Firing.or_undated(self, last: Int, steps: Int) -> Firing {
 // The load that these pots would get if they all had this promise. The old module takes no notice
 // of promises, so it isn't asked again.
 fn Firing.as_if_all(self, promise: Promise, steps: Int) -> Load {
-  claim is_for_same_pots(result, @new_load)
+  claim result.batch == @new_load.batch
 
-  alike = @new_load.pots.map(pot => Pot { ..pot, promise })
-  start = Load.empty(@new_load.kiln, alike, @new_load.temperature)
-  found = best_from(start, @old_load.map(load => relisted(load, alike)), steps)
-  relisted(found, @new_load.pots)
+  batch = @new_load.batch
+  alike = Batch { ..batch, pots: batch.pots.map(pot => Pot { ..pot, promise }) }
+  found = best_from(Load.empty(alike), @old_load.map(load => relisted(load, alike)), steps)
+  relisted(found, batch)
 }
 
-// `pots` differs from the load's own only in its promises.
-fn relisted(load: Load, pots: [Pot]) -> Load {
-  Load.checked(load.kiln, pots, load.temperature, load.plan)
-    else panic("promises can't break a rule")
+// `batch` differs from the load's own only in its promises.
+fn relisted(load: Load, batch: Batch) -> Load {
+  Load.checked(batch, load.plan) else panic("promises can't break a rule")
 }
 
 fn checked(start: Load, plan: Plan) -> Load {
-  Load.checked(start.kiln, start.pots, start.temperature, plan)
-    else panic("the search only makes plans that keep the rules")
+  Load.checked(start.batch, plan) else panic("the search only makes plans that keep the rules")
 }
 
 // Empties each load that's too small. That mustn't leave the new one worse than the old, or than
 // `urgent_load`, which the more urgent pots would get by themselves. If it would, the better of
 // those takes its place, with whatever the search can add.
 fn Firing.held_to(self, min_fill: MinFill, urgent_load: Load, steps: Int) -> Stage {
-  proved require urgent_load.kiln == @new_load.kiln
-    and urgent_load.pots == @new_load.pots
-    and urgent_load.temperature == @new_load.temperature
-    and keeps_minimum(urgent_load, min_fill)
+  proved require urgent_load.batch == @new_load.batch and keeps_minimum(urgent_load, min_fill)
   claim result.unlimited == @new_load and result.firing.min_fill == min_fill
   claim is_no_worse(result.firing.new_load, urgent_load)
   claim (result.firing.old_load is none) == (@old_load is none)
@@ -337,7 +299,7 @@ fn Firing.held_to(self, min_fill: MinFill, urgent_load: Load, steps: Int) -> Sta
 
 // The best that the search makes of a load that's big enough, without making it too small.
 fn improved(load: Load, steps: Int, min_fill: MinFill) -> Load {
-  claim is_for_same_pots(result, load) and is_no_worse(result, load)
+  claim result.batch == load.batch and is_no_worse(result, load)
   claim result == load or is_big_enough(result, min_fill)
 
   found = with_spare_shelves(checked(load, search(load, steps, min_fill)))
@@ -349,18 +311,18 @@ fn improved(load: Load, steps: Int, min_fill: MinFill) -> Load {
 // `steps`, as that list would. With no pot of rank `last` to load, the stage before has tried it.
 // `unheld` still has the old load that was too small, which a spare shelf may make big enough.
 fn Stage.or_fullest(take self, unheld: Firing, last: Int, steps: Int) -> Stage {
-  proved require is_for_same_pots(unheld.new_load, @firing.new_load)
-  claim is_for_same_pots(result.firing.new_load, @firing.new_load)
+  proved require unheld.new_load.batch == @firing.new_load.batch
+  claim result.firing.new_load.batch == @firing.new_load.batch
     and is_no_worse(result.firing.new_load, @firing.new_load)
   claim result.firing.old_load == @firing.old_load and result.firing.min_fill == @firing.min_fill
 
   (load, min_fill) = (@firing.new_load, @firing.min_fill)
   if load.shelves_used() > 0 { return self }
 
-  wanted = load.pots.filter(pot => load.could_take(pot))
+  wanted = load.batch.pots.filter(pot => load.batch.could_load(pot))
   if not wanted.any(pot => pot.rank() == last)
       or not wanted.any(pot => pot.is_promised())
-      or not could_reach(load.kiln, wanted, min_fill) {
+      or not could_reach(load.batch.kiln, wanted, min_fill) {
     return self
   }
 
@@ -371,25 +333,24 @@ fn Stage.or_fullest(take self, unheld: Firing, last: Int, steps: Int) -> Stage {
 
 // Turns a load of just the pots ranked before `last` into one of all the pots, in which the others
 // wait.
-fn among_all_pots(alone: Load, pots: [Pot], last: Int) -> Load {
-  proved require alone.pots == pots.filter(pot => pot.rank() < last)
-  claim result.kiln == alone.kiln
-    and result.pots == pots
-    and result.temperature == alone.temperature
+fn among_all_pots(alone: Load, batch: Batch, last: Int) -> Load {
+  proved require alone.batch == Batch { ..batch, pots: batch.pots.filter(pot => pot.rank() < last) }
+  claim result.batch == batch
   claim is_level(result, alone, yes_rank)
-  claim bulk_fired(pots, result.plan.spots, pots.size)
-    == bulk_fired(alone.pots, alone.plan.spots, alone.pots.size)
+  claim bulk_fired(batch.pots, result.plan.spots, batch.pots.size)
+    == bulk_fired(alone.batch.pots, alone.plan.spots, alone.batch.pots.size)
   claim if fires_nothing(alone) { fires_nothing(result) }
 
+  pots = batch.pots[..]
   var spots = List<Spot?>(), next = 0
   for at, pot in pots {
     invariant spots.size == at and next == pots[..at].count(each => each.rank() < last)
     invariant every rank: Int {
       fired_of_rank(pots, spots, rank, at)
-        == fired_of_rank(alone.pots, alone.plan.spots, rank, next)
+        == fired_of_rank(alone.batch.pots, alone.plan.spots, rank, next)
     }
 
-    invariant bulk_fired(pots, spots, at) == bulk_fired(alone.pots, alone.plan.spots, next)
+    invariant bulk_fired(pots, spots, at) == bulk_fired(alone.batch.pots, alone.plan.spots, next)
 
     if pot.rank() < last {
       proof place_among_urgent(pots, last, at)
@@ -400,8 +361,7 @@ fn among_all_pots(alone: Load, pots: [Pot], last: Int) -> Load {
     }
   }
 
-  Load.checked(alone.kiln, pots, alone.temperature, Plan { ..alone.plan, spots })
-    else panic("pots that wait can't break a rule")
+  Load.checked(batch, Plan { ..alone.plan, spots }) else panic("pots that wait can't break a rule")
 }
 
 proof fn place_among_urgent(pots: [Pot], last: Int, at: Int) {
@@ -424,21 +384,21 @@ pub fn Firing.best(
 ) -> Firing {
   require not temperatures.is_empty()
   claim if succeeds {
-    result.new_load.kiln == kiln
-      and result.new_load.pots == pots
-      and temperatures.has(result.new_load.temperature)
+    result.new_load.batch.kiln == kiln
+      and result.new_load.batch.pots == pots
+      and temperatures.has(result.new_load.batch.temperature)
       and result.min_fill == min_fill
   }
 
   // Each temperature is tried with all of the pots and the full effort, and none does better.
-  claim before Firing.at(asked_kiln, asked_pots, _, asked_steps, asked_fill) {
-    asked_kiln == kiln and asked_pots == pots and asked_steps == steps and asked_fill == min_fill
+  claim before Firing.at(asked, asked_steps, asked_fill) {
+    asked.kiln == kiln and asked.pots == pots and asked_steps == steps and asked_fill == min_fill
   }
 
   claim if succeeds {
     Firing.at returned result and every label in temperatures {
-      any Firing.at(temperature: tried) returned other {
-        tried == label and is_no_worse(result.new_load, other.new_load)
+      any Firing.at(batch: tried) returned other {
+        tried.temperature == label and is_no_worse(result.new_load, other.new_load)
       }
     }
   }
@@ -446,13 +406,18 @@ pub fn Firing.best(
   // Less urgent pots can't cost more urgent ones a place by changing the temperature either.
   claim if succeeds {
     every label in temperatures {
-      matches_urgent_alone(result.new_load, kiln, pots, label, steps, min_fill)
+      matches_urgent_alone(
+        result.new_load,
+        Batch { kiln, pots, temperature: label },
+        steps,
+        min_fill,
+      )
     }
   }
 
-  var best = Firing.at(kiln, pots, temperatures[0], steps, min_fill)
+  var best = Firing.at(Batch { kiln, pots, temperature: temperatures[0] }, steps, min_fill)
   for temperature in temperatures[1..] {
-    firing = Firing.at(kiln, pots, temperature, steps, min_fill)
+    firing = Firing.at(Batch { kiln: copy kiln, pots: copy pots, temperature }, steps, min_fill)
     if is_better(firing.new_load, best.new_load) { best = firing }
   }
 

@@ -3,12 +3,14 @@ import ./geometry { Circle, Length, Point, middle }
 import ./kiln { PostStock }
 import ./pots { Promise, temperatures }
 import ./score { Score, percent_full }
-import ./samples { due, garage_kiln, garage_pots, pot, random_kiln, random_pots, with_dates }
+import ./samples {
+  at_cone_6, due, garage_kiln, garage_pots, pot, random_kiln, random_pots, with_dates,
+}
 
 fn promised_in(load: Load) -> Int { Score.of(load).promised.values().sum() }
 
 test "the example keeps a promise that tallest first breaks" {
-  firing = Firing.at(garage_kiln(), garage_pots(), "cone 6", 200_000)
+  firing = Firing.at(at_cone_6(garage_kiln(), garage_pots()), 200_000)
   expect promised_in(firing.new_load) == 6
   expect firing.old_load.map(promised_in) == 5
 }
@@ -16,7 +18,7 @@ test "the example keeps a promise that tallest first breaks" {
 test "even with no time to search, the new load is no worse than the old" (seed: u32) {
   var rng = random.new(seed)
   kiln = random_kiln(edit rng)
-  firing = Firing.at(kiln, random_pots(edit rng), "cone 6", 0)
+  firing = Firing.at(at_cone_6(kiln, random_pots(edit rng)), 0)
   expect firing.old_load is some(old_load) and not is_better(old_load, firing.new_load)
 }
 
@@ -106,7 +108,7 @@ test "the earliest date decides the temperature" {
 
 test "an old plan with more promised pots loses to one with an earlier date" {
   pots = List.filled(2, pot(40, 510, :yes)) + [pot(400, 500, due("2027-01-20"))]
-  firing = Firing.at(garage_kiln(), pots, "cone 6", 1000)
+  firing = Firing.at(at_cone_6(garage_kiln(), pots), 1000)
   expect firing.old_load?.waiting() == [2] and firing.new_load.waiting() == [0, 1]
 }
 
@@ -123,7 +125,7 @@ test "the best of three temperatures is fired, wherever it is in the list" {
     Pot { ..pot(100, height), temperature: labels[i] }
   })
 
-  expect Firing.best(garage_kiln(), pots, labels, 1000).new_load.temperature == labels[best]
+  expect Firing.best(garage_kiln(), pots, labels, 1000).new_load.batch.temperature == labels[best]
 }
 
 test "with equal volume, more pots make the better load" {
@@ -135,13 +137,13 @@ test "with equal volume, more pots make the better load" {
 test "an old plan that wins by breaking a rule is set aside" {
   spot = Spot { shelf: 0, center: middle }
   OldModule.tallest_first.answer_next(Plan { post_heights: [], spots: [spot, spot] })
-  firing = Firing.at(garage_kiln(), [pot(400, 400), pot(400, 400)], "cone 6", 1000)
+  firing = Firing.at(at_cone_6(garage_kiln(), [pot(400, 400), pot(400, 400)]), 1000)
   expect firing.old_load is none and firing.new_load.waiting().size == 1
 }
 
 test "the old clearance check can veto the new plan" {
   OldModule.check_clearances.answer_next(["pot is too close to a post"])
-  expect Firing.at(garage_kiln(), [pot(100, 100)], "cone 6", 1000) fails Vetoed { .. }
+  expect Firing.at(at_cone_6(garage_kiln(), [pot(100, 100)]), 1000) fails Vetoed { .. }
 }
 
 fn in_garage(pots: [Pot], min_fill: MinFill) -> Firing {
@@ -191,8 +193,8 @@ test "a later pot can't hold back an earlier one by making its load too small" {
   (urn, cup, tile) = (pot(300, 400, sooner), pot(150, 50, sooner), pot(150, 10, later))
   (stick, bead) = (pot(150, 450), pot(20, 20))
   pots = [urn, cup, tile, stick, bead]
-  expect Firing.at(kiln, pots, "cone 6", 5000).new_load.left() == [urn]
-  firing = Firing.at(kiln, pots, "cone 6", 5000, min_fill: 20)
+  expect Firing.at(at_cone_6(kiln, pots), 5000).new_load.left() == [urn]
+  firing = Firing.at(at_cone_6(kiln, pots), 5000, min_fill: 20)
   expect firing.new_load.fired() == [urn, bead] and firing.old_load?.fired() == []
 }
 
@@ -213,9 +215,9 @@ test "a minimum holds back just the loads that are under it" (seed: u32) {
   var rng = random.new(seed)
   kiln = random_kiln(edit rng)
   pots = with_dates(random_pots(edit rng), edit rng)
-  free = Firing.at(kiln, pots, "cone 6", 1000)
+  free = Firing.at(at_cone_6(kiln, pots), 1000)
   min_fill = (percent_full(free.new_load) + rng.between(-3, 3)).clamp(1, 100)
-  held = Firing.at(kiln, pots, "cone 6", 1000, min_fill)
+  held = Firing.at(at_cone_6(kiln, pots), 1000, min_fill)
   old_free = free.old_load else panic("the old plan is valid")
   old_held = held.old_load else panic("the old plan is valid")
 
@@ -248,15 +250,15 @@ test "promises never hold back pots that get a big enough load without them" (se
   }
 
   steps = if rng.chance(0.5) { 0 } else { 1000 }
-  min_fill = percent_full(Firing.at(kiln, all_with(:no, pots), "cone 6", steps).new_load)
-  expect percent_full(Firing.at(kiln, pots, "cone 6", steps, min_fill).new_load) >= min_fill
+  min_fill = percent_full(Firing.at(at_cone_6(kiln, all_with(:no, pots)), steps).new_load)
+  expect percent_full(Firing.at(at_cone_6(kiln, pots), steps, min_fill).new_load) >= min_fill
 }
 
 test "promises don't hold back pots whose old load is only big enough with a spare shelf" {
   var rng = random.new(each(103, 147))
   (kiln, pots) = crowd_with_furniture(edit rng)
-  min_fill = percent_full(Firing.at(kiln, all_with(:no, pots), "cone 6", 0).new_load)
-  expect percent_full(Firing.at(kiln, pots, "cone 6", 0, min_fill).new_load) >= min_fill
+  min_fill = percent_full(Firing.at(at_cone_6(kiln, all_with(:no, pots)), 0).new_load)
+  expect percent_full(Firing.at(at_cone_6(kiln, pots), 0, min_fill).new_load) >= min_fill
 }
 
 // The pots are a full load, so they only just go in. The groups are taken in order of urgency, for
@@ -267,12 +269,12 @@ test "pots that go in together when they're all yes go in with dates too" (seed:
   kiln = random_kiln(edit rng)
   steps = if rng.chance(0.5) { 0 } else { 1000 }
   crowd = random_pots(edit rng) + random_pots(edit rng)
-  pots = with_dates(Firing.at(kiln, crowd, "cone 6", steps).new_load.fired(), edit rng)
-  load = Firing.at(kiln, pots, "cone 6", steps).new_load
+  pots = with_dates(Firing.at(at_cone_6(kiln, crowd), steps).new_load.fired(), edit rng)
+  load = Firing.at(at_cone_6(kiln, pots), steps).new_load
   if not pots.any(pot => pot.promise is :due(_)) { return }
   for rank in Set.of(pots.map(pot => pot.rank())).keys().sorted() {
     urgent = all_with(:yes, pots.filter(pot => pot.rank() <= rank))
-    if Firing.at(kiln, urgent, "cone 6", steps).new_load.left() != [] { break }
+    if Firing.at(at_cone_6(kiln, urgent), steps).new_load.left() != [] { break }
     expect load.left().all(pot => pot.rank() > rank)
   }
 }
@@ -299,11 +301,11 @@ fn kept_from_a_spare_shelf(load: Load) -> List<Size> {
     load.plan.spots.map(place => { place.map(spot => Spot { ..spot, shelf: spot.shelf + 1 }) })
 
   load.waiting().filter(i => {
-    center = place_among_posts(load.kiln, load.pots[i].diameter) else return false
-    load.kiln.posts.any(stock => {
+    center = place_among_posts(load.batch.kiln, load.batch.pots[i].diameter) else return false
+    load.batch.kiln.posts.any(stock => {
       var plan = Plan { post_heights: [stock.height] + load.plan.post_heights, spots: raised }
       plan.spots[i] = Spot { shelf: 0, center }
-      Load.checked(load.kiln, load.pots, load.temperature, plan) is not none
+      Load.checked(load.batch, plan) is not none
     })
   })
 }
@@ -314,7 +316,7 @@ test "no pot waits that one more shelf would hold, whichever plan wins" (seed: u
   (kiln, pots) = crowd_with_furniture(edit rng)
   steps = if rng.chance(0.5) { 0 } else { 1000 }
   min_fill = if rng.chance(0.5) { 0 } else { rng.between(1, 30) }
-  load = Firing.at(kiln, pots, "cone 6", steps, min_fill).new_load
+  load = Firing.at(at_cone_6(kiln, pots), steps, min_fill).new_load
   expect load.fired() == [] or kept_from_a_spare_shelf(load) == []
 }
 
@@ -326,5 +328,5 @@ test "a spare shelf takes the widest pot that fits between its posts" (seed: u32
   var diameter: Length = kiln.shelf_diameter - 2 * (kiln.post_diameter + kiln.gap) + 2
   while place_among_posts(kiln, diameter) is none { diameter -= 1 }
   pots = [pot(kiln.shelf_diameter, 100), pot(diameter, 10)]
-  expect Firing.at(kiln, pots, "cone 6", 0).new_load.waiting() == []
+  expect Firing.at(at_cone_6(kiln, pots), 0).new_load.waiting() == []
 }

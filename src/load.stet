@@ -1,5 +1,6 @@
 // The rules of a load. Any code may propose a Plan, but only one that keeps every rule can become a
 // Load, and only a Load is ever shown to the potter.
+import ./batch { Batch }
 import ./geometry { Circle, Length, Point, apart, middle, within_shelf }
 import ./kiln { Kiln }
 import ./pots { Pot }
@@ -11,21 +12,18 @@ pub data Plan {
   spots: List<Spot?>,          // one for each pot in the list, which is none if the pot waits
 }
 
-pub type Load {
-  pub readonly kiln: Kiln,
-  pub readonly pots: List<Pot>,
-  pub readonly temperature: Text,
-  pub readonly plan: Plan,
-}
-  claim keeps_rules(@kiln, @pots, @temperature, @plan)
+pub type Load { pub readonly batch: Batch, pub readonly plan: Plan }
+  claim keeps_rules(@batch, @plan)
 
-pub spec fn keeps_rules(kiln: Kiln, pots: [Pot], temperature: Str, plan: Plan) -> Bool {
+pub spec fn keeps_rules(batch: Batch, plan: Plan) -> Bool {
+  (kiln, pots) = (batch.kiln, batch.pots)
   plan.spots.size == pots.size
     and furniture_is_owned(kiln, plan.post_heights)
     and stack_height(kiln, plan.post_heights) <= kiln.height
     and every i in 0..pots.size {
       if plan.spots[i] is some(spot) {
-        pots[i].temperature == temperature and stands_clear(kiln, plan.post_heights, pots[i], spot)
+        pots[i].temperature == batch.temperature
+          and stands_clear(kiln, plan.post_heights, pots[i], spot)
       }
     }
     and every i in 0..pots.size {
@@ -72,19 +70,15 @@ spec fn keep_apart(pot: Pot, spot: Spot?, other: Pot, other_spot: Spot?, gap: In
 }
 
 // Returns none if the plan breaks a rule.
-pub fn Load.checked(kiln: Kiln, pots: [Pot], temperature: Str, plan: Plan) -> Load? {
-  claim (result is not none) == keeps_rules(kiln, pots, temperature, plan)
-  claim if result is some(load) {
-    load.kiln == kiln
-      and load.pots == pots
-      and load.temperature == temperature
-      and load.plan == plan
-  }
+pub fn Load.checked(take batch: Batch, plan: Plan) -> Load? {
+  claim (result is not none) == keeps_rules(batch, plan)
+  claim if result is some(load) { load.batch == batch and load.plan == plan }
 
+  (kiln, pots) = (batch.kiln, batch.pots[..])
   if plan.spots.size != pots.size or not kiln.can_stack(plan.post_heights) { return none }
   for i, pot in pots {
     spot = plan.spots[i] else continue
-    if pot.temperature != temperature or not has_room(kiln, plan.post_heights, pot, spot) {
+    if pot.temperature != batch.temperature or not has_room(kiln, plan.post_heights, pot, spot) {
       return none
     }
 
@@ -97,20 +91,16 @@ pub fn Load.checked(kiln: Kiln, pots: [Pot], temperature: Str, plan: Plan) -> Lo
     }
   }
 
-  Load { kiln, pots, temperature, plan }
+  Load { batch, plan }
 }
 
 // A load in which every pot waits.
-pub fn Load.empty(kiln: Kiln, pots: [Pot], temperature: Str) -> Load {
-  claim result.kiln == kiln and result.pots == pots and result.temperature == temperature
+pub fn Load.empty(take batch: Batch) -> Load {
+  claim result.batch == batch
   claim result.plan.post_heights == [] and every spot in result.plan.spots { spot is none }
 
-  Load {
-    kiln,
-    pots,
-    temperature,
-    plan: Plan { post_heights: [], spots: List.filled(pots.size, none) },
-  }
+  plan = Plan { post_heights: [], spots: List.filled(batch.pots.size, none) }
+  Load { batch, plan }
 }
 
 fn has_room(kiln: Kiln, post_heights: [Length], pot: Pot, spot: Spot) -> Bool {
@@ -126,11 +116,6 @@ fn has_room(kiln: Kiln, post_heights: [Length], pot: Pot, spot: Spot) -> Bool {
 
 fn footprint(pot: Pot, spot: Spot) -> Circle {
   Circle { center: spot.center, diameter: pot.diameter }
-}
-
-// It has the load's temperature, and would fit if the kiln were empty.
-pub fn Load.could_take(self, pot: Pot) -> Bool {
-  pot.temperature == @temperature and @kiln.misfit(pot) is none
 }
 
 pub fn Load.shelf_count(self) -> Size { @plan.post_heights.size + 1 }
@@ -153,23 +138,23 @@ pub fn Load.headroom(self, shelf: Size) -> Int {
     == if shelf < @plan.post_heights.size {
       @plan.post_heights[shelf]
     } else {
-      @kiln.height - stack_height(@kiln, @plan.post_heights)
+      @batch.kiln.height - stack_height(@batch.kiln, @plan.post_heights)
     }
 
-  @kiln.headroom(@plan.post_heights, shelf)
+  @batch.kiln.headroom(@plan.post_heights, shelf)
 }
 
-// The positions in `pots` of the pots on one shelf.
+// The positions in the batch's list of the pots on one shelf.
 pub fn Load.on_shelf(self, shelf: Size) -> List<Size> {
-  claim every i in result { i < @pots.size }
-  claim every i in 0..@pots.size {
+  claim every i in result { i < @batch.pots.size }
+  claim every i in 0..@batch.pots.size {
     result.count(each => each == i)
       == if @plan.spots[i] is some(spot) and spot.shelf == shelf { 1 } else { 0 }
   }
 
   var found = List<Size>()
   for at, place in @plan.spots {
-    invariant every i in 0..@pots.size {
+    invariant every i in 0..@batch.pots.size {
       found.count(each => each == i)
         == if i < at and @plan.spots[i] is some(spot) and spot.shelf == shelf { 1 } else { 0 }
     }
@@ -184,27 +169,27 @@ pub fn Load.on_shelf(self, shelf: Size) -> List<Size> {
 pub fn Load.contents(self, shelf: Size) -> List<(Pot, Circle)> {
   claim result.size == @on_shelf(shelf).size
   claim every row, i in @on_shelf(shelf) {
-    result[row].0 == @pots[i]
-      and result[row].1.diameter == @pots[i].diameter
+    result[row].0 == @batch.pots[i]
+      and result[row].1.diameter == @batch.pots[i].diameter
       and @plan.spots[i] == Spot { shelf, center: result[row].1.center }
   }
 
   @on_shelf(shelf).map(i => {
     spot = @plan.spots[i] else panic("a pot on a shelf has a spot")
-    (@pots[i], footprint(@pots[i], spot))
+    (@batch.pots[i], footprint(@batch.pots[i], spot))
   })
 }
 
-// The positions in `pots` of the pots that are left for next time.
+// The positions in the batch's list of the pots that are left for next time.
 pub fn Load.waiting(self) -> List<Size> {
-  claim every i in result { i < @pots.size }
-  claim every i in 0..@pots.size {
+  claim every i in result { i < @batch.pots.size }
+  claim every i in 0..@batch.pots.size {
     result.count(each => each == i) == if @plan.spots[i] is none { 1 } else { 0 }
   }
 
   var found = List<Size>()
   for at, place in @plan.spots {
-    invariant every i in 0..@pots.size {
+    invariant every i in 0..@batch.pots.size {
       found.count(each => each == i) == if i < at and @plan.spots[i] is none { 1 } else { 0 }
     }
 
@@ -216,7 +201,8 @@ pub fn Load.waiting(self) -> List<Size> {
 
 // How many of the first `pot_count` pots are like this one, and either have a spot or don't.
 pub spec fn Load.copies(self, pot: Pot, is_fired: Bool, pot_count: Int) -> Int {
-  range_list(0, pot_count).count(i => @pots[i] == pot and (@plan.spots[i] is not none) == is_fired)
+  range_list(0, pot_count)
+    .count(i => @batch.pots[i] == pot and (@plan.spots[i] is not none) == is_fired)
 }
 
 // The pots that are in the kiln, in the list's order.
@@ -226,25 +212,28 @@ pub fn Load.fired(self) -> List<Pot> { @select(is_fired: true) }
 pub fn Load.left(self) -> List<Pot> { @select(is_fired: false) }
 
 fn Load.select(self, is_fired: Bool) -> List<Pot> {
-  claim every pot: Pot { result.count_of(pot) == @copies(pot, is_fired, @pots.size) }
+  claim every pot: Pot {
+    result.count_of(pot) == @copies(pot, is_fired, @batch.pots.size)
+  }
+
   claim result.is_empty() == every spot in @plan.spots { (spot is not none) != is_fired }
 
   var found = List<Pot>()
   for at, place in @plan.spots {
-    if (place is not none) == is_fired { found.push(@pots[at]) }
+    if (place is not none) == is_fired { found.push(@batch.pots[at]) }
   }
 
   found
 }
 
 pub proof fn every_pot_is_fired_or_left(load: Load, pot: Pot) {
-  claim load.fired().count_of(pot) + load.left().count_of(pot) == load.pots.count_of(pot)
-  claim load.copies(pot, true, load.pots.size) + load.copies(pot, false, load.pots.size)
-    == load.pots.count_of(pot)
+  claim load.fired().count_of(pot) + load.left().count_of(pot) == load.batch.pots.count_of(pot)
+  claim load.copies(pot, true, load.batch.pots.size) + load.copies(pot, false, load.batch.pots.size)
+    == load.batch.pots.count_of(pot)
 }
 
 pub proof fn no_pot_is_lost(load: Load, i: Size) {
-  require i < load.pots.size
+  require i < load.batch.pots.size
   claim if load.plan.spots[i] is some(spot) {
     spot.shelf < load.shelf_count()
       and load.on_shelf(spot.shelf).has(i)
@@ -256,23 +245,23 @@ pub proof fn no_pot_is_lost(load: Load, i: Size) {
 
 // The harm that the heights are there to prevent, measured from the floor and on any shelf.
 pub proof fn the_lid_clears_every_pot(load: Load, i: Size, spot: Spot) {
-  require i < load.pots.size, load.plan.spots[i] == spot
-  claim stack_height(load.kiln, load.plan.post_heights[..spot.shelf])
-      + load.pots[i].height
-      + load.kiln.gap
-    <= load.kiln.height
+  require i < load.batch.pots.size, load.plan.spots[i] == spot
+  claim stack_height(load.batch.kiln, load.plan.post_heights[..spot.shelf])
+      + load.batch.pots[i].height
+      + load.batch.kiln.gap
+    <= load.batch.kiln.height
 }
 
 // A pot that's said not to fit is in no load at all, and any other can be fired by itself.
 pub proof fn a_misfit_always_waits(load: Load, i: Size) {
-  require i < load.pots.size, load.kiln.misfit(load.pots[i]) is not none
+  require i < load.batch.pots.size, load.batch.kiln.misfit(load.batch.pots[i]) is not none
   claim load.plan.spots[i] is none
 }
 
 pub proof fn any_other_pot_fits_alone(kiln: Kiln, pot: Pot) {
   require kiln.misfit(pot) is none
-  claim keeps_rules(kiln, [pot], pot.temperature, Plan {
-    post_heights: [],
-    spots: [Spot { shelf: 0, center: middle }],
-  })
+  claim keeps_rules(
+    Batch { kiln, pots: [pot], temperature: pot.temperature },
+    Plan { post_heights: [], spots: [Spot { shelf: 0, center: middle }] },
+  )
 }

@@ -1,10 +1,10 @@
 import ./geometry { Offset }
-import ./samples { garage_kiln, pot }
+import ./samples { at_cone_6, garage_kiln, pot }
 
 fn at(shelf: Size, x: Offset, y: Offset) -> Spot { Spot { shelf, center: Point { x, y } } }
 
 fn accepts(pots: [Pot], take post_heights: List<Length>, take spots: List<Spot?>) -> Bool {
-  Load.checked(garage_kiln(), pots, "cone 6", Plan { post_heights, spots }) is not none
+  Load.checked(at_cone_6(garage_kiln(), pots), Plan { post_heights, spots }) is not none
 }
 
 test "pots on one shelf keep the gap from each other" {
@@ -46,7 +46,7 @@ test "a plan can't forget a pot, or invent one" {
 
 test "each pot is on one shelf or waiting" {
   plan = Plan { post_heights: [100], spots: [at(1, 0, 0), none, at(0, 0, 0)] }
-  load = Load.checked(garage_kiln(), List.filled(3, pot(100, 50)), "cone 6", plan)
+  load = Load.checked(at_cone_6(garage_kiln(), List.filled(3, pot(100, 50))), plan)
     else panic("the plan is valid")
   expect load.on_shelf(0) == [2] and load.on_shelf(1) == [0] and load.waiting() == [1]
 }

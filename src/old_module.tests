@@ -3,7 +3,7 @@ import random
 import ./geometry { Offset, Point }
 import ./kiln { PostStock }
 import ./load { Load, Spot }
-import ./samples { garage_kiln, pot, random_kiln, random_pots }
+import ./samples { at_cone_6, garage_kiln, pot, random_kiln, random_pots }
 
 fn at(shelf: Size, x: Offset, y: Offset) -> Spot { Spot { shelf, center: Point { x, y } } }
 
@@ -39,7 +39,7 @@ test "the old plans keep the rules" (seed: u32) {
   kiln = random_kiln(edit rng)
   pots = random_pots(edit rng)
   plan = OldModule.tallest_first(kiln, kiln.post_circles(), pots, "cone 6")
-  expect Load.checked(kiln, pots, "cone 6", plan) is not none
+  expect Load.checked(at_cone_6(kiln, pots), plan) is not none
 }
 
 test "each clearance that's too small is named" {
@@ -66,6 +66,6 @@ test "the old check and the new one agree as a pot is nudged" (seed: u32) {
     nudged.spots[i] =
       at(shelf, spot.center.x + rng.between(-3, 3), spot.center.y + rng.between(-3, 3))
     expect OldModule.check_clearances(kiln, kiln.post_circles(), pots, nudged).is_empty()
-      == (Load.checked(kiln, pots, "cone 6", nudged) is not none)
+      == (Load.checked(at_cone_6(kiln, pots), nudged) is not none)
   }
 }

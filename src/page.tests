@@ -1,4 +1,5 @@
 // Reads a printed page as the potter does, for the other tests. It shares no code with the report.
+import ./batch { Batch }
 import ./geometry { Point }
 import ./kiln { Kiln }
 import ./load { Load, Plan, Spot }
@@ -82,7 +83,7 @@ pub fn Page.load(self, kiln: Kiln, pots: [Pot]) -> Load? {
     between(@headline, "Fire at ", ": ")
   }
 
-  Load.checked(kiln, pots, temperature, plan)
+  Load.checked(Batch { kiln, pots, temperature }, plan)
 }
 
 fn point(text: Str) -> Point {

@@ -35,7 +35,7 @@ pub fn report(firing: Firing, asked: Text? = none) -> Text {
 
   var sections: List<Text> = ["{first_line}\n"]
   if load.shelves_used() > 0 { sections.push("{legend}\n") }
-  if load.shelves_used() > 1 { sections.push(post_section(load.kiln)) }
+  if load.shelves_used() > 1 { sections.push(post_section(load.batch.kiln)) }
   for shelf in 0..load.shelves_used() { sections.push(shelf_section(load, shelf)) }
 
   var loads: List<Load> = [load]
@@ -49,9 +49,9 @@ pub fn report(firing: Firing, asked: Text? = none) -> Text {
   lefts = loads.map(each => each.left())
   sections.push(
     if is_held {
-      leftovers(load.kiln, asked, :load_too_small, lefts)
+      leftovers(load.batch.kiln, asked, :load_too_small, lefts)
     } else {
-      leftovers(load.kiln, load.temperature, :no_room, lefts)
+      leftovers(load.batch.kiln, load.batch.temperature, :no_room, lefts)
     }
   )
 
@@ -61,13 +61,13 @@ pub fn report(firing: Firing, asked: Text? = none) -> Text {
 // Nothing is fired, although there's a pot that would fit.
 fn is_held_back(firing: Firing, asked: Text?) -> Bool {
   load = firing.new_load
-  firing.min_fill > 0 and load.shelves_used() == 0 and load.pots.any(pot => {
-    load.kiln.misfit(pot) is none and (asked is none or asked == pot.temperature)
+  firing.min_fill > 0 and load.shelves_used() == 0 and load.batch.pots.any(pot => {
+    load.batch.kiln.misfit(pot) is none and (asked is none or asked == pot.temperature)
   })
 }
 
 fn headline(load: Load) -> Text {
-  temperature = printf.replace_control_chars(load.temperature)
+  temperature = printf.replace_control_chars(load.batch.temperature)
   pots = Score.of(load).pots
   if pots == 0 { return "No pot for {temperature} fits in this kiln." }
   "Fire at {temperature}: {pots.with_noun("pot", "pots")} on {load.shelf_count().with_noun("shelf", "shelves")}."
@@ -121,7 +121,7 @@ fn totals(loads: [Load]) -> Text {
     ["Pots fired"] + loads.map(load => "{Score.of(load).pots}"),
     ["Pots waiting"] + loads.map(load => "{load.waiting().size}"),
     ["Promised pots waiting"]
-      + loads.map(load => "{load.waiting().count(i => load.pots[i].is_promised())}"),
+      + loads.map(load => "{load.waiting().count(i => load.batch.pots[i].is_promised())}"),
     ["Space filled"] + loads.map(load => "{percent_full(load)}%"),
     ["Shelves"] + loads.map(load => "{load.shelves_used()}"),
     ["Posts"] + loads.map(load => "{posts_per_shelf * load.plan.post_heights.size}"),

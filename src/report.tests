@@ -1,8 +1,9 @@
 import random
+import ./batch { Batch }
 import ./load { Plan, Spot }
 import ./old_module { OldModule }
 import ./page { Page, name_on_page }
-import ./samples { garage_kiln, garage_pots, pot, random_kiln, random_pots }
+import ./samples { at_cone_6, garage_kiln, garage_pots, pot, random_kiln, random_pots }
 
 test "a report has the shelves, the totals and the reasons" {
   pots = pots.parse("""
@@ -13,7 +14,7 @@ test "a report has the shelves, the totals and the reasons" {
     Platter,401,30,cone 6,,
     Tile,50,10,cone 06,yes,3
     """)
-  firing = Firing.at(garage_kiln(), pots, "cone 6", 1000)
+  firing = Firing.at(at_cone_6(garage_kiln(), pots), 1000)
   expect report(firing) == """
     Fire at cone 6: 1 pot on 1 shelf.
 
@@ -48,13 +49,13 @@ test direction {
 }
 
 test "no shelf is shown when no pot fits" {
-  text = report(Firing.at(garage_kiln(), [pot(500, 50)], "cone 6", 1000))
+  text = report(Firing.at(at_cone_6(garage_kiln(), [pot(500, 50)]), 1000))
   expect text.starts_with("No pot for cone 6 fits in this kiln.\n") and not text.contains("Shelf 1")
 }
 
 test "an old plan that breaks a rule is mentioned and not compared" {
   OldModule.tallest_first.answer_next(Plan { post_heights: [], spots: [] })
-  text = report(Firing.at(garage_kiln(), [pot(50, 50)], "cone 6", 1000))
+  text = report(Firing.at(at_cone_6(garage_kiln(), [pot(50, 50)]), 1000))
   expect text.contains("The old module's plan breaks a rule") and not text.contains("Old plan")
   expect text.ends_with("Nothing is left for next time.\n")
 }
@@ -63,7 +64,7 @@ test "the printed page has every pot once: on a shelf, or counted as waiting" (s
   var rng = random.new(seed)
   kiln = random_kiln(edit rng)
   pots = random_pots(edit rng)
-  (shelves, waiting) = report(Firing.at(kiln, pots, "cone 6", 1000)).cut_text("Left for next time")
+  (shelves, waiting) = report(Firing.at(at_cone_6(kiln, pots), 1000)).cut_text("Left for next time")
   for pot in pots {
     placed = shelves.lines().count(line => line.contains("  {pot.name} "))
     left = (waiting else "").lines().filter(line => line.contains("  {pot.name} ")).sum(line => {
@@ -78,15 +79,16 @@ test "the printed page has every pot once: on a shelf, or counted as waiting" (s
 fn expect_page_to_give_its_load(firing: Firing) {
   load = firing.new_load
   page = Page.read(report(firing))
-  followed = page.load(load.kiln, load.pots) else panic("following the page breaks a rule")
-  expect followed.temperature == load.temperature
+  followed =
+    page.load(load.batch.kiln, load.batch.pots) else panic("following the page breaks a rule")
+  expect followed.batch.temperature == load.batch.temperature
   expect followed.plan.post_heights == load.plan.post_heights
   for shelf in 0..load.shelf_count() { expect followed.contents(shelf) == load.contents(shelf) }
   for shelf, printed in page.shelves { expect printed.drawing == sketch(load, shelf) }
 }
 
 test "following the example's page builds the load that was checked" {
-  firing = Firing.at(garage_kiln(), garage_pots(), "cone 6", 200_000)
+  firing = Firing.at(at_cone_6(garage_kiln(), garage_pots()), 200_000)
   expect Set.of(firing.new_load.plan.post_heights).size > 1
   expect_page_to_give_its_load(firing)
 }
@@ -94,17 +96,19 @@ test "following the example's page builds the load that was checked" {
 test "following any page builds the load that was checked" (seed: u32) {
   var rng = random.new(seed)
   kiln = random_kiln(edit rng)
-  expect_page_to_give_its_load(Firing.at(kiln, random_pots(edit rng), "cone 6", 1000))
+  expect_page_to_give_its_load(Firing.at(at_cone_6(kiln, random_pots(edit rng)), 1000))
 }
 
 fn Load.count_waiting(self, is_counted: fn(Pot) -> Bool) -> Int {
-  List.filled_by(@pots.size, i => i).count(i => @plan.spots[i] is none and is_counted(@pots[i]))
+  List
+    .filled_by(@batch.pots.size, i => i)
+    .count(i => @plan.spots[i] is none and is_counted(@batch.pots[i]))
 }
 
 // The load's column of the totals, worked out from its spots alone.
 fn Load.expected_totals(self) -> List<Text> {
   var volume = 0.0, shelves = 0
-  for i, pot in @pots {
+  for i, pot in @batch.pots {
     spot = @plan.spots[i] else continue
     volume += F64(pot.diameter).powi(2) * F64(pot.height)
     shelves = max(shelves, spot.shelf + 1)
@@ -112,10 +116,10 @@ fn Load.expected_totals(self) -> List<Text> {
 
   waiting = @count_waiting(_ => true)
   [
-    "{@pots.size - waiting}",
+    "{@batch.pots.size - waiting}",
     "{waiting}",
     "{@count_waiting(pot => pot.is_promised())}",
-    "{(100.0 * volume / (F64(@kiln.shelf_diameter).powi(2) * F64(@kiln.height))).round()}%",
+    "{(100.0 * volume / (F64(@batch.kiln.shelf_diameter).powi(2) * F64(@batch.kiln.height))).round()}%",
     "{shelves}",
     "{3 * max(shelves - 1, 0)}",
   ]
@@ -126,7 +130,7 @@ test "the comparison gives each plan's own totals and waiting pots" (seed: u32) 
   kiln = random_kiln(edit rng)
   rows = random_pots(edit rng)
   firing =
-    Firing.at(kiln, rows.flat_map(pot => List.filled(1 + pot.number % 2, pot)), "cone 6", 1000)
+    Firing.at(at_cone_6(kiln, rows.flat_map(pot => List.filled(1 + pot.number % 2, pot))), 1000)
   (new_load, old_load) = (firing.new_load, firing.old_load else panic("the old plan is valid"))
   page = Page.read(report(firing))
   expect page.totals.map(row => row[1]) == new_load.expected_totals()
@@ -146,12 +150,12 @@ test "the comparison gives each plan's own totals and waiting pots" (seed: u32) 
 }
 
 test "the headline counts the pots and the shelves" {
-  firing = Firing.at(garage_kiln(), List.filled(3, pot(300, 90)) + [pot(500, 50)], "cone 6", 1000)
+  firing = Firing.at(at_cone_6(garage_kiln(), List.filled(3, pot(300, 90)) + [pot(500, 50)]), 1000)
   expect Page.read(report(firing)).headline == "Fire at cone 6: 3 pots on 3 shelves."
 }
 
 test "the page says where the posts stand" {
-  text = report(Firing.at(garage_kiln(), List.filled(2, pot(300, 90)), "cone 6", 1000))
+  text = report(Firing.at(at_cone_6(garage_kiln(), List.filled(2, pot(300, 90))), 1000))
   expect text.contains("0 right, 182 back; 157 left, 91 front; 157 right, 91 front")
 }
 
@@ -161,6 +165,8 @@ test "a name or a temperature can't add a line to the page, or reverse its numbe
     Pot { ..pot(50, 50), name: forged, temperature: forged },
     Pot { ..pot(50, 50), name: forged },
   ]
-  text = report(Firing.at(garage_kiln(), pots, each(forged, "cone 6"), 1000))
+  text = report(
+    Firing.at(Batch { kiln: garage_kiln(), pots, temperature: each(forged, "cone 6") }, 1000)
+  )
   expect not text.contains("\nShelf 2") and not text.contains("\u{202e}")
 }

@@ -1,6 +1,7 @@
 // Kilns and pots for the other tests.
 import random
 import time { Date }
+import ./batch { Batch }
 import ./geometry { Length }
 import ./kiln { Kiln, PostStock }
 import ./pots { Pot, Promise }
@@ -24,6 +25,8 @@ pub fn due(text: Str) -> Promise { :due(date(text)) }
 pub fn pot(diameter: Length, height: Length, promise: Promise = :no) -> Pot {
   Pot { number: 1, name: "pot", diameter, height, temperature: "cone 6", promise }
 }
+
+pub fn at_cone_6(kiln: Kiln, pots: [Pot]) -> Batch { Batch { kiln, pots, temperature: "cone 6" } }
 
 // A small kiln that may be short of shelves or posts, or have no gap at all.
 pub fn random_kiln(edit rng: random.Rng) -> Kiln {

@@ -1,4 +1,5 @@
 // One firing after another, each planned from the pots that the earlier ones left.
+import ./batch { Batch }
 import ./firing { Firing }
 import ./kiln { Kiln }
 import ./load { Load }
@@ -13,13 +14,13 @@ pub type Schedule {
 }
   // Each firing is planned from just what the one before it left.
   claim every i, load in @loads {
-    load.pots == if i == 0 { @pots } else { @loads[i - 1].left() }
+    load.batch.pots == if i == 0 { @pots } else { @loads[i - 1].left() }
   }
   claim @left == if @loads.last() is some(load) { load.left() } else { @pots }
 
   // Every pot is fired once or left once.
   claim every pot: Pot {
-    @loads.sum(load => load.copies(pot, true, load.pots.size)) + @left.count_of(pot)
+    @loads.sum(load => load.copies(pot, true, load.batch.pots.size)) + @left.count_of(pot)
       == @pots.count_of(pot)
   }
 
@@ -41,11 +42,11 @@ fn Terms.temperatures_of(self, pots: [Pot]) -> List<Text> {
 fn Schedule.empty(pots: [Pot]) -> Schedule { Schedule { pots, loads: [], left: pots } }
 
 fn Schedule.add(edit self, load: Load) {
-  proved require load.pots == @left
+  proved require load.batch.pots == @left
 
   prove every pot: Pot {
-    load.copies(pot, true, load.pots.size) + load.copies(pot, false, load.pots.size)
-      == load.pots.count_of(pot)
+    load.copies(pot, true, load.batch.pots.size) + load.copies(pot, false, load.batch.pots.size)
+      == load.batch.pots.count_of(pot)
   }
 
   @loads.push(load)
@@ -54,8 +55,8 @@ fn Schedule.add(edit self, load: Load) {
 
 spec fn Schedule.follows(self, terms: Terms, pots: [Pot]) -> Bool {
   @pots == pots and @loads.size <= terms.most_firings and every load in @loads {
-    load.kiln == terms.kiln
-      and (terms.temperature is none or terms.temperature == load.temperature)
+    load.batch.kiln == terms.kiln
+      and (terms.temperature is none or terms.temperature == load.batch.temperature)
       and is_big_enough(load, terms.min_fill)
   }
 }
@@ -64,8 +65,8 @@ spec fn Schedule.follows(self, terms: Terms, pots: [Pot]) -> Bool {
 spec fn is_single_firing(load: Load, terms: Terms, steps: Int) -> Bool {
   any Firing.best(kiln, pots, labels, asked_steps, min_fill) returned firing {
     kiln == terms.kiln
-      and pots == load.pots
-      and labels == terms.temperatures_of(load.pots)
+      and pots == load.batch.pots
+      and labels == terms.temperatures_of(load.batch.pots)
       and asked_steps == steps
       and min_fill == terms.min_fill
       and firing.new_load == load
@@ -111,16 +112,17 @@ pub fn Schedule.old_plan(terms: Terms, pots: [Pot]) -> Schedule? {
 fn best_old_load(kiln: Kiln, pots: [Pot], labels: [Text], min_fill: MinFill) -> Load? {
   require not labels.is_empty()
   claim if succeeds and result is some(load) {
-    load.kiln == kiln
-      and load.pots == pots
-      and labels.has(load.temperature)
+    load.batch.kiln == kiln
+      and load.batch.pots == pots
+      and labels.has(load.batch.temperature)
       and keeps_minimum(load, min_fill)
   }
 
-  var best = Load.empty(kiln, pots, labels[0])
+  var best = Load.empty(Batch { kiln, pots, temperature: labels[0] })
   for label in labels {
+    batch = Batch { kiln: copy kiln, pots: copy pots, temperature: label }
     plan = OldModule.tallest_first(kiln, kiln.post_circles(), pots, label)
-    load = try Load.checked(kiln, pots, label, plan)
+    load = try Load.checked(batch, plan)
     if is_better(load, best) and not is_too_small(load, min_fill) { best = load }
   }
 

@@ -105,8 +105,8 @@ fn expect_rest_lists_to_give_the_schedule(terms: Terms, first_list: Str) {
     }
 
     alone = Firing.best(terms.kiln, ready, labels, 1000, terms.min_fill).new_load
-    expect unnumbered(alone.pots) == unnumbered(load.pots)
-    expect alone.temperature == load.temperature and alone.plan == load.plan
+    expect unnumbered(alone.batch.pots) == unnumbered(load.batch.pots)
+    expect alone.batch.temperature == load.batch.temperature and alone.plan == load.plan
     list = rest_list(list, alone.left())
   }
 

@@ -1,4 +1,5 @@
 // What makes one load better than another, and how full it is.
+import ./batch { Batch }
 import ./kiln { Kiln }
 import ./load { Load, Plan, Spot }
 import ./pots { Pot, yes_rank }
@@ -42,20 +43,21 @@ pub fn Score.percent_of(self, kiln: Kiln) -> Int {
 
 pub fn percent_full(load: Load) -> Int {
   claim every percent: Int {
-    (result >= percent) == reaches(load.kiln, load.pots, load.plan, percent)
+    (result >= percent) == reaches(load.batch, load.plan, percent)
   }
 
-  Score.of(load).percent_of(load.kiln)
+  Score.of(load).percent_of(load.batch.kiln)
 }
 
 // The pots with a spot fill at least `percent` of the kiln, less the half that's rounded up.
-pub spec fn reaches(kiln: Kiln, pots: [Pot], plan: Plan, percent: Int) -> Bool {
+pub spec fn reaches(batch: Batch, plan: Plan, percent: Int) -> Bool {
+  (kiln, pots) = (batch.kiln, batch.pots)
   200 * bulk_fired(pots, plan.spots, pots.size)
     >= (2 * percent - 1) * (kiln.shelf_diameter * kiln.shelf_diameter * kiln.height)
 }
 
 pub spec fn is_big_enough(load: Load, min_fill: Int) -> Bool {
-  reaches(load.kiln, load.pots, load.plan, min_fill)
+  reaches(load.batch, load.plan, min_fill)
 }
 
 pub spec fn fires_nothing(load: Load) -> Bool {
@@ -85,13 +87,11 @@ pub fn could_reach(kiln: Kiln, pots: [Pot], min_fill: MinFill) -> Bool {
 
 // A load that's too small counts as firing nothing.
 pub fn unless_too_small(load: Load, min_fill: MinFill) -> Load {
-  claim result.kiln == load.kiln
-    and result.pots == load.pots
-    and result.temperature == load.temperature
+  claim result.batch == load.batch
   claim if is_big_enough(load, min_fill) { result == load } else { fires_nothing(result) }
 
   if not is_too_small(load, min_fill) { return load }
-  Load.empty(load.kiln, load.pots, load.temperature)
+  Load.empty(load.batch)
 }
 
 // How many of the first `pot_count` pots have this rank and a spot.
@@ -112,7 +112,7 @@ spec fn pots_fired(load: Load, pot_count: Int) -> Int {
 
 pub spec fn kept(load: Load, rank: Int) -> Int {
   opaque
-  fired_of_rank(load.pots, load.plan.spots, rank, load.pots.size)
+  fired_of_rank(load.batch.pots, load.plan.spots, rank, load.batch.pots.size)
 }
 
 // They fire as many pots of each rank up to `last`.
@@ -132,7 +132,10 @@ pub spec fn keeps_promises_as_well(load: Load, rival: Load, last: Int) -> Bool {
 }
 
 spec fn fullness(load: Load) -> (Int, Int) {
-  (bulk_fired(load.pots, load.plan.spots, load.pots.size), pots_fired(load, load.pots.size))
+  (
+    bulk_fired(load.batch.pots, load.plan.spots, load.batch.pots.size),
+    pots_fired(load, load.batch.pots.size),
+  )
 }
 
 // Promised pots count first, date by date, then bulk, and then the number of pots.
@@ -146,21 +149,21 @@ pub fn Score.of(load: Load) -> Score {
     result.kept(rank) == if 0 <= rank <= yes_rank { kept(load, rank) } else { 0 }
   }
 
-  claim result.bulk == bulk_fired(load.pots, load.plan.spots, load.pots.size)
-  claim result.pots == pots_fired(load, load.pots.size)
+  claim result.bulk == bulk_fired(load.batch.pots, load.plan.spots, load.batch.pots.size)
+  claim result.pots == pots_fired(load, load.batch.pots.size)
 
   var score = Score {}
-  for i, pot in load.pots {
+  for i, pot in load.batch.pots {
     invariant every rank: Int {
       score.kept(rank)
         == if 0 <= rank <= yes_rank {
-          fired_of_rank(load.pots, load.plan.spots, rank, i)
+          fired_of_rank(load.batch.pots, load.plan.spots, rank, i)
         } else {
           0
         }
     }
 
-    invariant score.bulk == bulk_fired(load.pots, load.plan.spots, i)
+    invariant score.bulk == bulk_fired(load.batch.pots, load.plan.spots, i)
       and score.pots == pots_fired(load, i)
 
     if load.plan.spots[i] is not none { score.add(pot) }

@@ -22,18 +22,18 @@ const sure_entrants = 4
 // A plan that reaches `min_fill` counts as better than any that doesn't.
 pub fn search(start: Load, steps: Int, min_fill: MinFill = 0) -> Plan {
   var wanted = List<Size>()
-  for i, pot in start.pots {
-    if start.could_take(pot) { wanted.push(i) }
+  for i, pot in start.batch.pots {
+    if start.batch.could_load(pot) { wanted.push(i) }
   }
 
-  contest = Contest.new(start.kiln, start.pots, wanted, steps, min_fill)
-  contest.winner(Draft.of(start)).plan(start.pots.size)
+  contest = Contest.new(start.batch.kiln, start.batch.pots, wanted, steps, min_fill)
+  contest.winner(Draft.of(start)).plan(start.batch.pots.size)
 }
 
 // The best plan with one more shelf under the top one, and waiting pots on it. No other pot moves.
 // Returns none if such a shelf would hold no pot.
 pub fn one_more_shelf(load: Load) -> Plan? {
-  (kiln, pots, draft) = (load.kiln, load.pots[..], Draft.of(load))
+  (kiln, pots, draft) = (load.batch.kiln, load.batch.pots[..], Draft.of(load))
   top = draft.post_heights.size
   tallest_on_top = draft.shelves[top].placed.map(placed => placed.height).max() else 0
   spare_height = load.headroom(top) - tallest_on_top - kiln.gap
@@ -42,7 +42,7 @@ pub fn one_more_shelf(load: Load) -> Plan? {
   })
 
   // Promised pots count by their number, so the narrowest go first. Others count by their bulk.
-  queue = load.waiting().filter(i => load.could_take(pots[i])).sorted_by(i => {
+  queue = load.waiting().filter(i => load.batch.could_load(pots[i])).sorted_by(i => {
     pot = pots[i]
     (pot.rank(), if pot.is_promised() { pot.diameter } else { -pot.bulk() })
   })

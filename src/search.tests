@@ -3,15 +3,14 @@ import ./kiln { PostStock }
 import ./load { Spot }
 import ./pots { Promise }
 import ./score { is_better, percent_full }
-import ./samples { due, garage_kiln, pot, random_kiln, random_pots, yes_or_no }
+import ./samples { at_cone_6, due, garage_kiln, pot, random_kiln, random_pots, yes_or_no }
 
 fn searched_from(start: Load, steps: Int, min_fill: MinFill = 0) -> Load {
-  Load.checked(start.kiln, start.pots, start.temperature, search(start, steps, min_fill))
-    else panic("the search broke a rule")
+  Load.checked(start.batch, search(start, steps, min_fill)) else panic("the search broke a rule")
 }
 
 fn searched(kiln: Kiln, pots: [Pot], steps: Int = 20_000) -> Load {
-  searched_from(Load.empty(kiln, pots, "cone 6"), steps)
+  searched_from(Load.empty(at_cone_6(kiln, pots)), steps)
 }
 
 test "a few pots take just one shelf" {
@@ -121,7 +120,7 @@ fn expect_the_best_load(seed: u32, has_dates: Bool, steps: Int) {
 
   // A firing plans the most urgent pots first, and the search then goes on from there.
   best = merit(best_of(loads))
-  for load in [searched(kiln, pots, 200_000), Firing.at(kiln, pots, "cone 6", steps).new_load] {
+  for load in [searched(kiln, pots, 200_000), Firing.at(at_cone_6(kiln, pots), steps).new_load] {
     expect merit(load.fired()) == best
   }
 }
@@ -148,7 +147,8 @@ test "with a minimum, it finds the best load of such pots that's big enough" (se
   missed = garage_percent(best_of(loads))
   min_fill = rng.choice(loads.map(garage_percent).filter(percent => percent > missed)) else return
   best = best_of(loads.filter(load => garage_percent(load) >= min_fill))
-  expect merit(Firing.at(kiln, pots, "cone 6", 2_000_000, min_fill).new_load.fired()) == merit(best)
+  expect merit(Firing.at(at_cone_6(kiln, pots), 2_000_000, min_fill).new_load.fired())
+    == merit(best)
 }
 
 test "a crowd of small pots gets every shelf, even when there's no time to try every stack" {
@@ -178,15 +178,15 @@ fn tight_load(edit rng: random.Rng) -> Load {
 
   pots = rooms.map(room => pot(rng.between(200, 300), room - rng.between(10, 20), :yes))
   spots: List<Spot?> = List.filled_by(pots.size, shelf => Spot { shelf, center: middle })
-  Load.checked(kiln, pots, "cone 6", Plan { post_heights, spots }) else panic("the plan is valid")
+  Load.checked(at_cone_6(kiln, pots), Plan { post_heights, spots }) else panic("the plan is valid")
 }
 
 test "the pots of a load that's known to fit all go in, however tall the stack" (seed: u32) {
   var rng = random.new(seed)
   known = tight_load(edit rng)
-  var pots = copy known.pots
+  var pots = copy known.batch.pots
   rng.shuffle(edit pots)
-  expect searched(known.kiln, pots, default_steps).waiting() == []
+  expect searched(known.batch.kiln, pots, default_steps).waiting() == []
 }
 
 test "posts that are taller than their pots need don't keep out the last shelf" {
@@ -216,7 +216,7 @@ test "posts that are taller than their pots need don't keep out the last shelf" 
 test "given a minimum, it adds to a load that reaches it, and no promise can make that too small" {
   pots = [pot(300, 500), pot(400, 50, :yes), pot(30, 30, :yes), pot(380, 40, :yes)]
   plan = Plan { post_heights: [], spots: [Spot { shelf: 0, center: middle }, none, none, none] }
-  urn_alone = Load.checked(garage_kiln(), pots, "cone 6", plan) else panic("the urn fits")
+  urn_alone = Load.checked(at_cone_6(garage_kiln(), pots), plan) else panic("the urn fits")
   expect searched_from(urn_alone, 20_000).waiting().has(0)
   expect searched_from(urn_alone, 20_000, min_fill: 49).waiting() == [1, 3]
 }
@@ -226,7 +226,7 @@ test "a search from a load that reaches the minimum finds one that's no worse" (
   kiln = random_kiln(edit rng)
   pots = random_pots(edit rng)
   plan = searched(kiln, pots.map(pot => Pot { ..pot, promise: :no }), 1000).plan
-  start = Load.checked(kiln, pots, "cone 6", plan) else panic("promises can't break a rule")
+  start = Load.checked(at_cone_6(kiln, pots), plan) else panic("promises can't break a rule")
   found = searched_from(start, 3000, min_fill: percent_full(start))
   expect percent_full(found) >= percent_full(start) and not is_better(start, found)
 }

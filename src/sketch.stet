@@ -15,11 +15,11 @@ data Cell { dots: u8 = 0, letter: Char? = none }
 type Canvas { shelf_diameter: Length, cells: List<Cell> }
 
 pub fn sketch(load: Load, shelf: Size) -> Text {
-  shelf_diameter = load.kiln.shelf_diameter
+  shelf_diameter = load.batch.kiln.shelf_diameter
   var canvas = Canvas { shelf_diameter, cells: List.filled(columns * rows, Cell {}) }
   canvas.outline(Circle { center: middle, diameter: shelf_diameter })
   if load.has_posts(shelf) {
-    for post in load.kiln.post_circles() { canvas.fill(post) }
+    for post in load.batch.kiln.post_circles() { canvas.fill(post) }
   }
 
   for (pot, circle) in load.contents(shelf) {

@@ -2,13 +2,13 @@ import random
 import ./geometry { Offset, Point }
 import ./load { Plan, Spot }
 import ./pots { Pot }
-import ./samples { garage_kiln, pot, random_kiln, random_pots }
+import ./samples { at_cone_6, garage_kiln, pot, random_kiln, random_pots }
 import ./search { search }
 
 fn at(x: Offset, y: Offset) -> Spot { Spot { shelf: 0, center: Point { x, y } } }
 
 fn drawn(pots: [Pot], take spots: List<Spot?>, shelf: Size = 0) -> Text {
-  load = Load.checked(garage_kiln(), pots, "cone 6", Plan { post_heights: [100], spots })
+  load = Load.checked(at_cone_6(garage_kiln(), pots), Plan { post_heights: [100], spots })
   sketch(load else panic("the plan is valid"), shelf)
 }
 
@@ -42,7 +42,7 @@ data Disc { center: Place, radius: F64 }
 fn Place.distance(self, other: Place) -> F64 { (@across - other.across).hypot(@down - other.down) }
 
 fn Load.disc(self, center: Point, diameter: Length) -> Disc {
-  scale = 95.0 / F64(@kiln.shelf_diameter)
+  scale = 95.0 / F64(@batch.kiln.shelf_diameter)
   Disc {
     center: Place { across: 47.5 + scale * F64(center.x), down: 47.5 - scale * F64(center.y) },
     radius: scale * F64(diameter) / 2.0,
@@ -90,7 +90,7 @@ test "a drawing has its shelf's pots and posts in their places, and nothing else
   var rng = random.new(seed)
   kiln = random_kiln(edit rng)
   pots = random_pots(edit rng)
-  load = Load.checked(kiln, pots, "cone 6", search(Load.empty(kiln, pots, "cone 6"), 0))
+  load = Load.checked(at_cone_6(kiln, pots), search(Load.empty(at_cone_6(kiln, pots)), 0))
     else panic("the plan is valid")
   shelf = rng.below(load.shelf_count())
   picture = Picture.read(sketch(load, shelf))

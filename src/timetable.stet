@@ -43,7 +43,7 @@ fn firing_section(number: Int, day: Date, load: Load) -> Text {
     rows.push(["{pot.number}", label(pot, fired_on: day), "{count}"])
   }
 
-  temperature = printf.replace_control_chars(load.temperature)
+  temperature = printf.replace_control_chars(load.batch.temperature)
   "Firing {number} on {day}, at {temperature}: {percent_full(load)}% full.\n"
     + unicode.format_table(rows, [:right, :left, :right])
 }
