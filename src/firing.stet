@@ -24,39 +24,39 @@ pub type Firing {
       and keeps_minimum(old_load, @min_fill)
   }
 
+// All that decides the load at one temperature. `steps` is the effort of one full search.
+pub data Request { batch: Batch, steps: Int, min_fill: MinFill = 0 }
+
 // The old module's objections to the new plan. Since a Load keeps the rules, the two checks differ.
 pub data Vetoed { problems: List<Text> }
 
-pub fn Firing.at(batch: Batch, steps: Int, min_fill: MinFill = 0) -> Firing {
+pub fn Firing.at(request: Request) -> Firing {
   claim if succeeds {
-    result.new_load.batch == batch and result.min_fill == min_fill
+    result.new_load.batch == request.batch and result.min_fill == request.min_fill
   }
 
   // The old check passed this plan, and was told of the real kiln, posts and pots.
+  spec kiln = request.batch.kiln
   claim if succeeds {
     OldModule.check_clearances(
-      batch.kiln,
-      batch.kiln.post_circles(),
-      batch.pots,
+      kiln,
+      kiln.post_circles(),
+      request.batch.pots,
       result.new_load.plan,
     ) returned []
   }
 
-  claim if succeeds { has_old_plan(result, batch) }
+  claim if succeeds { has_old_plan(result, request.batch) }
 
   // Less urgent pots never cost more urgent ones a place. The second claim says that the first
   // one's measure is the very load that a list of just the urgent pots gets.
+  claim if succeeds { matches_urgent_alone(result.new_load, request) }
   claim if succeeds {
-    matches_urgent_alone(result.new_load, batch, steps, min_fill)
+    any Stage.plan(asked) returned stage { asked == request and stage.firing == result }
   }
 
-  claim if succeeds {
-    any Stage.plan(asked, asked_steps, asked_fill) returned stage {
-      asked == batch and asked_steps == steps and asked_fill == min_fill and stage.firing == result
-    }
-  }
-
-  firing = Stage.plan(batch, steps, min_fill).firing
+  batch = request.batch
+  firing = Stage.plan(request).firing
   problems = OldModule.check_clearances(
     batch.kiln,
     batch.kiln.post_circles(),
@@ -90,30 +90,23 @@ spec fn has_old_plan(firing: Firing, batch: Batch) -> Bool {
 
 // For each promise, the pots up to there were planned by themselves at this temperature, and `load`
 // does as well by them.
-spec fn matches_urgent_alone(load: Load, batch: Batch, steps: Int, min_fill: MinFill) -> Bool {
-  every pot in batch.pots {
-    if pot.is_promised() {
-      matches_alone(
-        load,
-        Batch { ..batch, pots: up_to(batch.pots, pot.rank()) },
-        steps,
-        min_fill,
-        pot.rank(),
-      )
-    }
+spec fn matches_urgent_alone(load: Load, request: Request) -> Bool {
+  every pot in request.batch.pots {
+    if pot.is_promised() { matches_alone(load, request, pot.rank()) }
   }
+}
+
+spec fn matches_alone(load: Load, request: Request, last: Int) -> Bool {
+  any Stage.plan(asked) returned alone {
+    asked == request.only_up_to(last) and keeps_promises_as_well(load, alone.firing.new_load, last)
+  }
+}
+
+spec fn Request.only_up_to(self, last: Int) -> Request {
+  Request { ..self, batch: Batch { ..@batch, pots: up_to(@batch.pots, last) } }
 }
 
 spec fn up_to(pots: [Pot], last: Int) -> [Pot] { pots.filter(pot => pot.rank() <= last) }
-
-spec fn matches_alone(load: Load, urgent: Batch, steps: Int, min_fill: MinFill, last: Int) -> Bool {
-  any Stage.plan(asked, asked_steps, asked_fill) returned alone {
-    asked == urgent
-      and asked_steps == steps
-      and asked_fill == min_fill
-      and keeps_promises_as_well(load, alone.firing.new_load, last)
-  }
-}
 
 // The firing for some of the pots. `unlimited` is the load that they'd get with no minimum. It's
 // kept even if it's too small, since less urgent pots may yet fill it. `is_tight` says that this
@@ -126,26 +119,21 @@ type Stage { firing: Firing, unlimited: Load, is_tight: Bool = false }
 
 // All but the least urgent pots are planned first, just as if they were the whole list, and the
 // rest can then only add to that.
-fn Stage.plan(batch: Batch, steps: Int, min_fill: MinFill) -> Stage {
+fn Stage.plan(request: Request) -> Stage {
   claim if succeeds {
-    result.firing.new_load.batch == batch and result.firing.min_fill == min_fill
+    result.firing.new_load.batch == request.batch and result.firing.min_fill == request.min_fill
   }
 
-  claim if succeeds { has_old_plan(result.firing, batch) }
+  claim if succeeds { has_old_plan(result.firing, request.batch) }
   claim if succeeds {
-    every pot in batch.pots {
-      if up_to(batch.pots, pot.rank()) != batch.pots {
-        matches_alone(
-          result.firing.new_load,
-          Batch { ..batch, pots: up_to(batch.pots, pot.rank()) },
-          steps,
-          min_fill,
-          pot.rank(),
-        )
+    every pot in request.batch.pots {
+      if up_to(request.batch.pots, pot.rank()) != request.batch.pots {
+        matches_alone(result.firing.new_load, request, pot.rank())
       }
     }
   }
 
+  (batch, steps, min_fill) = (request.batch, request.steps, request.min_fill)
   pots = batch.pots[..]
   last = pots.map(pot => pot.rank()).max() else 0
   urgent = pots.filter(pot => pot.rank() < last)
@@ -166,7 +154,8 @@ fn Stage.plan(batch: Batch, steps: Int, min_fill: MinFill) -> Stage {
     return firing.held_to(min_fill, empty, steps).or_fullest(firing, last, steps)
   }
 
-  alone = Stage.plan(Batch { ..batch, kiln: copy batch.kiln, pots: urgent }, steps, min_fill)
+  alone =
+    Stage.plan(Request { ..request, batch: Batch { ..batch, kiln: copy batch.kiln, pots: urgent } })
   start = among_all_pots(alone.unlimited, batch, last)
   urgent_load = among_all_pots(alone.firing.new_load, batch, last)
   prove is_big_enough(urgent_load, min_fill) == is_big_enough(alone.firing.new_load, min_fill)
@@ -391,14 +380,14 @@ pub fn Firing.best(
   }
 
   // Each temperature is tried with all of the pots and the full effort, and none does better.
-  claim before Firing.at(asked, asked_steps, asked_fill) {
-    asked.kiln == kiln and asked.pots == pots and asked_steps == steps and asked_fill == min_fill
+  claim before Firing.at(asked) {
+    asked == Request { batch: Batch { ..asked.batch, kiln, pots }, steps, min_fill }
   }
 
   claim if succeeds {
     Firing.at returned result and every label in temperatures {
-      any Firing.at(batch: tried) returned other {
-        tried.temperature == label and is_no_worse(result.new_load, other.new_load)
+      any Firing.at(asked) returned other {
+        asked.batch.temperature == label and is_no_worse(result.new_load, other.new_load)
       }
     }
   }
@@ -406,18 +395,21 @@ pub fn Firing.best(
   // Less urgent pots can't cost more urgent ones a place by changing the temperature either.
   claim if succeeds {
     every label in temperatures {
-      matches_urgent_alone(
-        result.new_load,
-        Batch { kiln, pots, temperature: label },
-        steps,
-        min_fill,
-      )
+      batch = Batch { kiln, pots, temperature: label }
+      matches_urgent_alone(result.new_load, Request { batch, steps, min_fill })
     }
   }
 
-  var best = Firing.at(Batch { kiln, pots, temperature: temperatures[0] }, steps, min_fill)
+  var request = Request {
+    batch: Batch { kiln, pots, temperature: temperatures[0] },
+    steps,
+    min_fill,
+  }
+
+  var best = Firing.at(request)
   for temperature in temperatures[1..] {
-    firing = Firing.at(Batch { kiln: copy kiln, pots: copy pots, temperature }, steps, min_fill)
+    request.batch.temperature = temperature
+    firing = Firing.at(request)
     if is_better(firing.new_load, best.new_load) { best = firing }
   }
 

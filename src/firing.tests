@@ -7,10 +7,14 @@ import ./samples {
   at_cone_6, due, garage_kiln, garage_pots, pot, random_kiln, random_pots, with_dates,
 }
 
+pub fn cone_6_firing(kiln: Kiln, pots: [Pot], steps: Int, min_fill: MinFill = 0) -> Firing {
+  Firing.at(Request { batch: at_cone_6(kiln, pots), steps, min_fill })
+}
+
 fn promised_in(load: Load) -> Int { Score.of(load).promised.values().sum() }
 
 test "the example keeps a promise that tallest first breaks" {
-  firing = Firing.at(at_cone_6(garage_kiln(), garage_pots()), 200_000)
+  firing = cone_6_firing(garage_kiln(), garage_pots(), 200_000)
   expect promised_in(firing.new_load) == 6
   expect firing.old_load.map(promised_in) == 5
 }
@@ -18,7 +22,7 @@ test "the example keeps a promise that tallest first breaks" {
 test "even with no time to search, the new load is no worse than the old" (seed: u32) {
   var rng = random.new(seed)
   kiln = random_kiln(edit rng)
-  firing = Firing.at(at_cone_6(kiln, random_pots(edit rng)), 0)
+  firing = cone_6_firing(kiln, random_pots(edit rng), 0)
   expect firing.old_load is some(old_load) and not is_better(old_load, firing.new_load)
 }
 
@@ -108,7 +112,7 @@ test "the earliest date decides the temperature" {
 
 test "an old plan with more promised pots loses to one with an earlier date" {
   pots = List.filled(2, pot(40, 510, :yes)) + [pot(400, 500, due("2027-01-20"))]
-  firing = Firing.at(at_cone_6(garage_kiln(), pots), 1000)
+  firing = cone_6_firing(garage_kiln(), pots, 1000)
   expect firing.old_load?.waiting() == [2] and firing.new_load.waiting() == [0, 1]
 }
 
@@ -137,13 +141,13 @@ test "with equal volume, more pots make the better load" {
 test "an old plan that wins by breaking a rule is set aside" {
   spot = Spot { shelf: 0, center: middle }
   OldModule.tallest_first.answer_next(Plan { post_heights: [], spots: [spot, spot] })
-  firing = Firing.at(at_cone_6(garage_kiln(), [pot(400, 400), pot(400, 400)]), 1000)
+  firing = cone_6_firing(garage_kiln(), [pot(400, 400), pot(400, 400)], 1000)
   expect firing.old_load is none and firing.new_load.waiting().size == 1
 }
 
 test "the old clearance check can veto the new plan" {
   OldModule.check_clearances.answer_next(["pot is too close to a post"])
-  expect Firing.at(at_cone_6(garage_kiln(), [pot(100, 100)]), 1000) fails Vetoed { .. }
+  expect cone_6_firing(garage_kiln(), [pot(100, 100)], 1000) fails Vetoed { .. }
 }
 
 fn in_garage(pots: [Pot], min_fill: MinFill) -> Firing {
@@ -193,8 +197,8 @@ test "a later pot can't hold back an earlier one by making its load too small" {
   (urn, cup, tile) = (pot(300, 400, sooner), pot(150, 50, sooner), pot(150, 10, later))
   (stick, bead) = (pot(150, 450), pot(20, 20))
   pots = [urn, cup, tile, stick, bead]
-  expect Firing.at(at_cone_6(kiln, pots), 5000).new_load.left() == [urn]
-  firing = Firing.at(at_cone_6(kiln, pots), 5000, min_fill: 20)
+  expect cone_6_firing(kiln, pots, 5000).new_load.left() == [urn]
+  firing = cone_6_firing(kiln, pots, 5000, min_fill: 20)
   expect firing.new_load.fired() == [urn, bead] and firing.old_load?.fired() == []
 }
 
@@ -215,9 +219,9 @@ test "a minimum holds back just the loads that are under it" (seed: u32) {
   var rng = random.new(seed)
   kiln = random_kiln(edit rng)
   pots = with_dates(random_pots(edit rng), edit rng)
-  free = Firing.at(at_cone_6(kiln, pots), 1000)
+  free = cone_6_firing(kiln, pots, 1000)
   min_fill = (percent_full(free.new_load) + rng.between(-3, 3)).clamp(1, 100)
-  held = Firing.at(at_cone_6(kiln, pots), 1000, min_fill)
+  held = cone_6_firing(kiln, pots, 1000, min_fill)
   old_free = free.old_load else panic("the old plan is valid")
   old_held = held.old_load else panic("the old plan is valid")
 
@@ -250,15 +254,15 @@ test "promises never hold back pots that get a big enough load without them" (se
   }
 
   steps = if rng.chance(0.5) { 0 } else { 1000 }
-  min_fill = percent_full(Firing.at(at_cone_6(kiln, all_with(:no, pots)), steps).new_load)
-  expect percent_full(Firing.at(at_cone_6(kiln, pots), steps, min_fill).new_load) >= min_fill
+  min_fill = percent_full(cone_6_firing(kiln, all_with(:no, pots), steps).new_load)
+  expect percent_full(cone_6_firing(kiln, pots, steps, min_fill).new_load) >= min_fill
 }
 
 test "promises don't hold back pots whose old load is only big enough with a spare shelf" {
   var rng = random.new(each(103, 147))
   (kiln, pots) = crowd_with_furniture(edit rng)
-  min_fill = percent_full(Firing.at(at_cone_6(kiln, all_with(:no, pots)), 0).new_load)
-  expect percent_full(Firing.at(at_cone_6(kiln, pots), 0, min_fill).new_load) >= min_fill
+  min_fill = percent_full(cone_6_firing(kiln, all_with(:no, pots), 0).new_load)
+  expect percent_full(cone_6_firing(kiln, pots, 0, min_fill).new_load) >= min_fill
 }
 
 // The pots are a full load, so they only just go in. The groups are taken in order of urgency, for
@@ -269,12 +273,12 @@ test "pots that go in together when they're all yes go in with dates too" (seed:
   kiln = random_kiln(edit rng)
   steps = if rng.chance(0.5) { 0 } else { 1000 }
   crowd = random_pots(edit rng) + random_pots(edit rng)
-  pots = with_dates(Firing.at(at_cone_6(kiln, crowd), steps).new_load.fired(), edit rng)
-  load = Firing.at(at_cone_6(kiln, pots), steps).new_load
+  pots = with_dates(cone_6_firing(kiln, crowd, steps).new_load.fired(), edit rng)
+  load = cone_6_firing(kiln, pots, steps).new_load
   if not pots.any(pot => pot.promise is :due(_)) { return }
   for rank in Set.of(pots.map(pot => pot.rank())).keys().sorted() {
     urgent = all_with(:yes, pots.filter(pot => pot.rank() <= rank))
-    if Firing.at(at_cone_6(kiln, urgent), steps).new_load.left() != [] { break }
+    if cone_6_firing(kiln, urgent, steps).new_load.left() != [] { break }
     expect load.left().all(pot => pot.rank() > rank)
   }
 }
@@ -316,7 +320,7 @@ test "no pot waits that one more shelf would hold, whichever plan wins" (seed: u
   (kiln, pots) = crowd_with_furniture(edit rng)
   steps = if rng.chance(0.5) { 0 } else { 1000 }
   min_fill = if rng.chance(0.5) { 0 } else { rng.between(1, 30) }
-  load = Firing.at(at_cone_6(kiln, pots), steps, min_fill).new_load
+  load = cone_6_firing(kiln, pots, steps, min_fill).new_load
   expect load.fired() == [] or kept_from_a_spare_shelf(load) == []
 }
 
@@ -328,5 +332,5 @@ test "a spare shelf takes the widest pot that fits between its posts" (seed: u32
   var diameter: Length = kiln.shelf_diameter - 2 * (kiln.post_diameter + kiln.gap) + 2
   while place_among_posts(kiln, diameter) is none { diameter -= 1 }
   pots = [pot(kiln.shelf_diameter, 100), pot(diameter, 10)]
-  expect Firing.at(at_cone_6(kiln, pots), 0).new_load.waiting() == []
+  expect cone_6_firing(kiln, pots, 0).new_load.waiting() == []
 }

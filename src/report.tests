@@ -1,9 +1,10 @@
 import random
 import ./batch { Batch }
+import ./firing { Request, cone_6_firing }
 import ./load { Plan, Spot }
 import ./old_module { OldModule }
 import ./page { Page, name_on_page }
-import ./samples { at_cone_6, garage_kiln, garage_pots, pot, random_kiln, random_pots }
+import ./samples { garage_kiln, garage_pots, pot, random_kiln, random_pots }
 
 test "a report has the shelves, the totals and the reasons" {
   pots = pots.parse("""
@@ -14,7 +15,7 @@ test "a report has the shelves, the totals and the reasons" {
     Platter,401,30,cone 6,,
     Tile,50,10,cone 06,yes,3
     """)
-  firing = Firing.at(at_cone_6(garage_kiln(), pots), 1000)
+  firing = cone_6_firing(garage_kiln(), pots, 1000)
   expect report(firing) == """
     Fire at cone 6: 1 pot on 1 shelf.
 
@@ -49,13 +50,13 @@ test direction {
 }
 
 test "no shelf is shown when no pot fits" {
-  text = report(Firing.at(at_cone_6(garage_kiln(), [pot(500, 50)]), 1000))
+  text = report(cone_6_firing(garage_kiln(), [pot(500, 50)], 1000))
   expect text.starts_with("No pot for cone 6 fits in this kiln.\n") and not text.contains("Shelf 1")
 }
 
 test "an old plan that breaks a rule is mentioned and not compared" {
   OldModule.tallest_first.answer_next(Plan { post_heights: [], spots: [] })
-  text = report(Firing.at(at_cone_6(garage_kiln(), [pot(50, 50)]), 1000))
+  text = report(cone_6_firing(garage_kiln(), [pot(50, 50)], 1000))
   expect text.contains("The old module's plan breaks a rule") and not text.contains("Old plan")
   expect text.ends_with("Nothing is left for next time.\n")
 }
@@ -64,7 +65,7 @@ test "the printed page has every pot once: on a shelf, or counted as waiting" (s
   var rng = random.new(seed)
   kiln = random_kiln(edit rng)
   pots = random_pots(edit rng)
-  (shelves, waiting) = report(Firing.at(at_cone_6(kiln, pots), 1000)).cut_text("Left for next time")
+  (shelves, waiting) = report(cone_6_firing(kiln, pots, 1000)).cut_text("Left for next time")
   for pot in pots {
     placed = shelves.lines().count(line => line.contains("  {pot.name} "))
     left = (waiting else "").lines().filter(line => line.contains("  {pot.name} ")).sum(line => {
@@ -88,7 +89,7 @@ fn expect_page_to_give_its_load(firing: Firing) {
 }
 
 test "following the example's page builds the load that was checked" {
-  firing = Firing.at(at_cone_6(garage_kiln(), garage_pots()), 200_000)
+  firing = cone_6_firing(garage_kiln(), garage_pots(), 200_000)
   expect Set.of(firing.new_load.plan.post_heights).size > 1
   expect_page_to_give_its_load(firing)
 }
@@ -96,7 +97,7 @@ test "following the example's page builds the load that was checked" {
 test "following any page builds the load that was checked" (seed: u32) {
   var rng = random.new(seed)
   kiln = random_kiln(edit rng)
-  expect_page_to_give_its_load(Firing.at(at_cone_6(kiln, random_pots(edit rng)), 1000))
+  expect_page_to_give_its_load(cone_6_firing(kiln, random_pots(edit rng), 1000))
 }
 
 fn Load.count_waiting(self, is_counted: fn(Pot) -> Bool) -> Int {
@@ -129,8 +130,7 @@ test "the comparison gives each plan's own totals and waiting pots" (seed: u32) 
   var rng = random.new(seed)
   kiln = random_kiln(edit rng)
   rows = random_pots(edit rng)
-  firing =
-    Firing.at(at_cone_6(kiln, rows.flat_map(pot => List.filled(1 + pot.number % 2, pot))), 1000)
+  firing = cone_6_firing(kiln, rows.flat_map(pot => List.filled(1 + pot.number % 2, pot)), 1000)
   (new_load, old_load) = (firing.new_load, firing.old_load else panic("the old plan is valid"))
   page = Page.read(report(firing))
   expect page.totals.map(row => row[1]) == new_load.expected_totals()
@@ -150,12 +150,12 @@ test "the comparison gives each plan's own totals and waiting pots" (seed: u32) 
 }
 
 test "the headline counts the pots and the shelves" {
-  firing = Firing.at(at_cone_6(garage_kiln(), List.filled(3, pot(300, 90)) + [pot(500, 50)]), 1000)
+  firing = cone_6_firing(garage_kiln(), List.filled(3, pot(300, 90)) + [pot(500, 50)], 1000)
   expect Page.read(report(firing)).headline == "Fire at cone 6: 3 pots on 3 shelves."
 }
 
 test "the page says where the posts stand" {
-  text = report(Firing.at(at_cone_6(garage_kiln(), List.filled(2, pot(300, 90))), 1000))
+  text = report(cone_6_firing(garage_kiln(), List.filled(2, pot(300, 90)), 1000))
   expect text.contains("0 right, 182 back; 157 left, 91 front; 157 right, 91 front")
 }
 
@@ -165,8 +165,10 @@ test "a name or a temperature can't add a line to the page, or reverse its numbe
     Pot { ..pot(50, 50), name: forged, temperature: forged },
     Pot { ..pot(50, 50), name: forged },
   ]
-  text = report(
-    Firing.at(Batch { kiln: garage_kiln(), pots, temperature: each(forged, "cone 6") }, 1000)
-  )
+  text = report(Firing.at(Request {
+    batch: Batch { kiln: garage_kiln(), pots, temperature: each(forged, "cone 6") },
+    steps: 1000,
+  }))
+
   expect not text.contains("\nShelf 2") and not text.contains("\u{202e}")
 }

@@ -1,4 +1,4 @@
-import ./firing { Firing }
+import ./firing { cone_6_firing }
 import ./kiln { PostStock }
 import ./load { Spot }
 import ./pots { Promise }
@@ -120,7 +120,7 @@ fn expect_the_best_load(seed: u32, has_dates: Bool, steps: Int) {
 
   // A firing plans the most urgent pots first, and the search then goes on from there.
   best = merit(best_of(loads))
-  for load in [searched(kiln, pots, 200_000), Firing.at(at_cone_6(kiln, pots), steps).new_load] {
+  for load in [searched(kiln, pots, 200_000), cone_6_firing(kiln, pots, steps).new_load] {
     expect merit(load.fired()) == best
   }
 }
@@ -147,8 +147,7 @@ test "with a minimum, it finds the best load of such pots that's big enough" (se
   missed = garage_percent(best_of(loads))
   min_fill = rng.choice(loads.map(garage_percent).filter(percent => percent > missed)) else return
   best = best_of(loads.filter(load => garage_percent(load) >= min_fill))
-  expect merit(Firing.at(at_cone_6(kiln, pots), 2_000_000, min_fill).new_load.fired())
-    == merit(best)
+  expect merit(cone_6_firing(kiln, pots, 2_000_000, min_fill).new_load.fired()) == merit(best)
 }
 
 test "a crowd of small pots gets every shelf, even when there's no time to try every stack" {
