@@ -1,14 +1,15 @@
 // The new load for the next firing, beside the one that the old module would have made.
 import ./batch { Batch }
+import ./improve { as_if_all, best_from, improved }
 import ./kiln { Kiln }
-import ./load { Load, Plan, Spot, keeps_rules }
+import ./load { Load, keeps_rules }
 import ./old_module { OldModule }
-import ./pots { Pot, Promise, yes_rank }
+import ./pots { Pot, yes_rank }
+import ./renumber { among_all_pots }
 import ./score {
-  MinFill, bulk_fired, could_reach, fired_of_rank, fires_nothing, is_big_enough, keeps_minimum,
-  reaches, is_better, is_level, is_no_worse, is_too_small, keeps_promises_as_well, unless_too_small,
+  MinFill, could_reach, fires_nothing, is_better, is_big_enough, is_no_worse, is_too_small,
+  keeps_minimum, keeps_promises_as_well, reaches, unless_too_small,
 }
-import ./search { one_more_shelf, search }
 
 // `old_load` is none if the old module's plan breaks a rule. Either load is empty if it would have
 // been under `min_fill`.
@@ -198,33 +199,6 @@ fn Firing.starting_from(start: Load, steps: Int) -> Firing {
   Firing { new_load: best_from(start, old_load, steps), old_load, min_fill: 0 }
 }
 
-// The best of `start`, what the search makes of it, and the old module's load, with any spare
-// shelves filled.
-fn best_from(start: Load, old_load: Load?, steps: Int) -> Load {
-  proved require if old_load is some(rival) { rival.batch == start.batch }
-  claim result.batch == start.batch and is_no_worse(result, start)
-  claim if old_load is some(rival) { is_no_worse(result, rival) }
-
-  var best = checked(start, search(start, steps))
-  if is_better(start, best) { best = start }
-  if old_load is some(rival) and is_better(rival, best) { best = rival }
-  with_spare_shelves(best)
-}
-
-// The search may run out of steps before it tries another shelf, and the old module may leave one.
-fn with_spare_shelves(load: Load) -> Load {
-  claim result.batch == load.batch and is_no_worse(result, load)
-
-  var best = load
-  while one_more_shelf(best) is some(plan) {
-    taller = checked(best, plan)
-    if not is_better(taller, best) { panic("a shelf is only added with pots on it") }
-    best = taller
-  }
-
-  best
-}
-
 // Pots that are loaded date by date may not all go in, though they would if they were all `yes`. So
 // this tries that too, with the full `steps` that such a list would get. It isn't tried once a more
 // urgent pot has been left out, or every later date would cost a whole search.
@@ -243,28 +217,8 @@ fn Firing.or_undated(self, last: Int, steps: Int) -> Firing {
     return self
   }
 
-  undated = @as_if_all(:yes, steps)
+  undated = as_if_all(:yes, load.batch, @old_load, steps)
   if is_better(undated, load) { Firing { ..self, new_load: undated } } else { self }
-}
-
-// The load that these pots would get if they all had this promise. The old module takes no notice
-// of promises, so it isn't asked again.
-fn Firing.as_if_all(self, promise: Promise, steps: Int) -> Load {
-  claim result.batch == @new_load.batch
-
-  batch = @new_load.batch
-  alike = Batch { ..batch, pots: batch.pots.map(pot => Pot { ..pot, promise }) }
-  found = best_from(Load.empty(alike), @old_load.map(load => relisted(load, alike)), steps)
-  relisted(found, batch)
-}
-
-// `batch` differs from the load's own only in its promises.
-fn relisted(load: Load, batch: Batch) -> Load {
-  Load.checked(batch, load.plan) else panic("promises can't break a rule")
-}
-
-fn checked(start: Load, plan: Plan) -> Load {
-  Load.checked(start.batch, plan) else panic("the search only makes plans that keep the rules")
 }
 
 // Empties each load that's too small. That mustn't leave the new one worse than the old, or than
@@ -284,15 +238,6 @@ fn Firing.held_to(self, min_fill: MinFill, urgent_load: Load, steps: Int) -> Sta
   rival = if old_load is some(load) and is_better(load, urgent_load) { load } else { urgent_load }
   if is_better(rival, new_load) { new_load = improved(rival, steps, min_fill) }
   Stage { firing: Firing { new_load, old_load, min_fill }, unlimited: @new_load }
-}
-
-// The best that the search makes of a load that's big enough, without making it too small.
-fn improved(load: Load, steps: Int, min_fill: MinFill) -> Load {
-  claim result.batch == load.batch and is_no_worse(result, load)
-  claim result == load or is_big_enough(result, min_fill)
-
-  found = with_spare_shelves(checked(load, search(load, steps, min_fill)))
-  if is_better(load, found) or is_too_small(found, min_fill) { load } else { found }
 }
 
 // If nothing would be fired, it may be promised pots that keep the load small. So this starts again
@@ -315,51 +260,9 @@ fn Stage.or_fullest(take self, unheld: Firing, last: Int, steps: Int) -> Stage {
     return self
   }
 
-  fullest = unheld.as_if_all(:no, steps)
+  fullest = as_if_all(:no, load.batch, unheld.old_load, steps)
   if is_too_small(fullest, min_fill) or not is_better(fullest, load) { return self }
   Stage { ..self, firing: Firing { ..@firing, new_load: improved(fullest, steps, min_fill) } }
-}
-
-// Turns a load of just the pots ranked before `last` into one of all the pots, in which the others
-// wait.
-fn among_all_pots(alone: Load, batch: Batch, last: Int) -> Load {
-  proved require alone.batch == Batch { ..batch, pots: batch.pots.filter(pot => pot.rank() < last) }
-  claim result.batch == batch
-  claim is_level(result, alone, yes_rank)
-  claim bulk_fired(batch.pots, result.plan.spots, batch.pots.size)
-    == bulk_fired(alone.batch.pots, alone.plan.spots, alone.batch.pots.size)
-  claim if fires_nothing(alone) { fires_nothing(result) }
-
-  pots = batch.pots[..]
-  var spots = List<Spot?>(), next = 0
-  for at, pot in pots {
-    invariant spots.size == at and next == pots[..at].count(each => each.rank() < last)
-    invariant every rank: Int {
-      fired_of_rank(pots, spots, rank, at)
-        == fired_of_rank(alone.batch.pots, alone.plan.spots, rank, next)
-    }
-
-    invariant bulk_fired(pots, spots, at) == bulk_fired(alone.batch.pots, alone.plan.spots, next)
-
-    if pot.rank() < last {
-      proof place_among_urgent(pots, last, at)
-      spots.push(alone.plan.spots[next])
-      next += 1
-    } else {
-      spots.push(none)
-    }
-  }
-
-  Load.checked(batch, Plan { ..alone.plan, spots }) else panic("pots that wait can't break a rule")
-}
-
-proof fn place_among_urgent(pots: [Pot], last: Int, at: Int) {
-  require 0 <= at < pots.size, pots[at].rank() < last
-  claim pots.filter(pot => pot.rank() < last).get(pots[..at].count(pot => pot.rank() < last))
-    == pots[at]
-
-  filter_join(pots[..at], pots[at..], pot => pot.rank() < last)
-  filter_join([pots[at]], pots[at + 1..], pot => pot.rank() < last)
 }
 
 // Fires whichever temperature makes the best load, and the first of them if there's a tie. One

@@ -1,6 +1,7 @@
 import random
 import ./geometry { Circle, Length, Point, middle }
 import ./kiln { PostStock }
+import ./load { Plan, Spot }
 import ./pots { Promise, temperatures }
 import ./score { Score, percent_full }
 import ./samples {

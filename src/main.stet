@@ -46,13 +46,13 @@ Options is cli.Cli {
   most_firings as "--firings N"
 }
 
-table Stage | exit_code: u8 {
+table Phase | exit_code: u8 {
   planning  | 1
   reading   | 2
   writing   | 3
 }
 
-data Failure { stage: Stage, message: Text }
+data Failure { stage: Phase, message: Text }
 
 fn read_file<T: Owned, E: Shown>(file: cli.File, parse: fn(Str) -> T fails E) -> T {
   text = io.read_text(file.path()) catch e {
