@@ -211,6 +211,9 @@ pub fn Load.fired(self) -> List<Pot> { @select(is_fired: true) }
 // The pots that are left for next time, in the list's order.
 pub fn Load.left(self) -> List<Pot> { @select(is_fired: false) }
 
+// The pots that are left although they have the load's temperature, and would fit by themselves.
+pub fn Load.left_out(self) -> List<Pot> { @left().filter(pot => @batch.could_load(pot)) }
+
 fn Load.select(self, is_fired: Bool) -> List<Pot> {
   claim every pot: Pot {
     result.count_of(pot) == @copies(pot, is_fired, @batch.pots.size)

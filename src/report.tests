@@ -1,10 +1,11 @@
 import random
 import ./batch { Batch }
-import ./firing { Request, cone_6_firing }
+import ./firing { cone_6_firing }
 import ./load { Plan, Spot }
 import ./old_module { OldModule }
 import ./page { Page, name_on_page }
 import ./samples { garage_kiln, garage_pots, pot, random_kiln, random_pots }
+import ./stage { Request }
 
 test "a report has the shelves, the totals and the reasons" {
   pots = pots.parse("""
