@@ -4,7 +4,7 @@ import ./geometry { Circle }
 import ./load { Plan }
 import ./old_module { OldModule }
 import ./page { Page }
-import ./samples { garage_kiln, header }
+import ./samples { garage_kiln, header, pots_in }
 
 with main
 
@@ -33,7 +33,7 @@ test "the potter may choose another temperature" {
 
 test "following the page loads every pot of the file, and keeps the rules" {
   list = header + "Dish,300,30,cone 6,,\nBowl,300,90,cone 6,yes,2\nJug,120,200,cone 6,,3\n"
-  load = Page.read(printed("", list)).load(garage_kiln(), pots.parse(list))
+  load = Page.read(printed("", list)).load(garage_kiln(), pots_in(list))
   expect load is some(followed) and followed.waiting() == [] and followed.shelf_count() == 4
 }
 

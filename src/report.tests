@@ -4,11 +4,11 @@ import ./firing { cone_6_firing }
 import ./load { Plan, Spot }
 import ./old_module { OldModule }
 import ./page { Page, name_on_page }
-import ./samples { garage_kiln, garage_pots, pot, random_kiln, random_pots }
+import ./samples { garage_kiln, garage_pots, pot, pots_in, random_kiln, random_pots }
 import ./stage { Request }
 
 test "a report has the shelves, the totals and the reasons" {
-  pots = pots.parse("""
+  pots = pots_in("""
     name,diameter,height,temperature,promised,count
     Dish,400,50,cone 6,yes,
     Urn,400,400,cone 6,,2

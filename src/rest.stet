@@ -1,6 +1,7 @@
 // Next time's list: the potter's own rows, with the counts of the pots that still wait.
 import csv
-import ./pots { Pot, Rows, byte_order_mark, with_blank_lines_emptied }
+import ./pot_list { Rows, byte_order_mark, with_blank_lines_emptied }
+import ./pots { Pot }
 
 // `file` is a list that has been read without a mistake, and `waiting` is some of its pots.
 pub fn rest_list(file: Str, waiting: [Pot]) -> Text {

@@ -1,5 +1,5 @@
 import random
-import ./pots { parse }
+import ./pot_list { parse }
 
 const header = "name,diameter,height,temperature,promised,count"
 

@@ -4,6 +4,7 @@ import time { Date }
 import ./batch { Batch }
 import ./geometry { Length }
 import ./kiln { Kiln, PostStock }
+import ./pot_list
 import ./pots { Pot, Promise }
 
 pub const kiln_file: Str = embed "../examples/kiln.json"
@@ -14,8 +15,10 @@ pub fn garage_kiln() -> Kiln {
   Kiln.parse(kiln_file) catch _ { panic("the example is valid") }
 }
 
+pub fn pots_in(list: Str) -> List<Pot> { pot_list.parse(list) }
+
 pub fn garage_pots() -> List<Pot> {
-  pots.parse(pots_file) catch _ { panic("the example is valid") }
+  pots_in(pots_file) catch _ { panic("the example is valid") }
 }
 
 pub fn date(text: Str) -> Date { Date.parse(text) else panic("that's a date") }

@@ -1,7 +1,7 @@
 import random
 import ./load { Plan }
 import ./rest { rest_list }
-import ./samples { due, garage_kiln, pot, random_kiln, random_pots, with_dates }
+import ./samples { due, garage_kiln, pot, pots_in, random_kiln, random_pots, with_dates }
 import ./score { percent_full }
 
 fn garage(temperature: Text? = none, most_firings: Size = 20) -> Terms {
@@ -79,7 +79,7 @@ test "every pot is fired once or left once, and is left only for a reason" (seed
   set_time_limit(120s)
   var rng = random.new(seed)
   terms = random_terms(edit rng)
-  pots = pots.parse(random_list(edit rng))
+  pots = pots_in(random_list(edit rng))
   for schedule in both_plans(terms, pots) {
     accounted = schedule.fired().flat_map(fired => fired) + schedule.left
     expect accounted.sorted_by(pot => pot.number) == pots
@@ -95,9 +95,9 @@ fn unnumbered(pots: [Pot]) -> List<Pot> { pots.map(pot => Pot { ..pot, number: 0
 
 fn expect_rest_lists_to_give_the_schedule(terms: Terms, first_list: Str) {
   var list = Text(first_list)
-  schedule = Schedule.new_plan(terms, pots.parse(list), 1000)
+  schedule = Schedule.new_plan(terms, pots_in(list), 1000)
   for load in schedule.loads {
-    ready = pots.parse(list)
+    ready = pots_in(list)
     labels: List<Text> = if terms.temperature is some(chosen) {
       [chosen]
     } else {
@@ -110,7 +110,7 @@ fn expect_rest_lists_to_give_the_schedule(terms: Terms, first_list: Str) {
     list = rest_list(list, alone.left())
   }
 
-  expect unnumbered(pots.parse(list)) == unnumbered(schedule.left)
+  expect unnumbered(pots_in(list)) == unnumbered(schedule.left)
 }
 
 test "each firing is the very load that the last one's rest list gets" (seed: u32) {
@@ -139,7 +139,7 @@ test "neither plan fires a load under the minimum, or loses a pot that's held ba
   set_time_limit(120s)
   var rng = random.new(seed)
   terms = Terms { ..random_terms(edit rng), min_fill: rng.between(1, 15) }
-  pots = pots.parse(random_list(edit rng))
+  pots = pots_in(random_list(edit rng))
   plans = both_plans(terms, pots)
   for schedule in plans {
     expect schedule.loads.all(load => percent_full(load) >= terms.min_fill)

@@ -1,4 +1,5 @@
 import random
+import ./pots { temperatures }
 import ./samples { due }
 
 const header = "name,diameter,height,temperature,promised,count\n"
