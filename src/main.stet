@@ -8,7 +8,7 @@ import io
 import system
 import ./firing { Firing, Vetoed }
 import ./kiln { Kiln }
-import ./pot_list
+import ./pot_list { PotList }
 import ./pots { Pot, RealDate }
 import ./report { report }
 import ./rest { rest_list }
@@ -149,7 +149,8 @@ fn run(options: Options) {
   claim before Firing.best(kiln, ready, temperatures, _, min_fill) {
     if options.first_day is none {
       Kiln.parse returned kiln
-        and pot_list.parse returned ready
+        and last PotList.parse returned list
+        and ready == list.pots
         and min_fill == (options.min_fill else 0)
         and if options.temperature is some(asked) {
           temperatures == [pots.temperature_key(asked)]
@@ -174,7 +175,8 @@ fn run(options: Options) {
   // A schedule is planned for the two files and the options, and is all that's printed.
   claim before schedule_text(terms, ready, first_day, days_apart) {
     Kiln.parse returned terms.kiln
-      and pot_list.parse returned ready
+      and last PotList.parse returned list
+      and ready == list.pots
       and terms.temperature == options.temperature.map(asked => pots.temperature_key(asked))
       and terms.most_firings == (options.most_firings else 20)
       and terms.min_fill == (options.min_fill else 0)
@@ -191,7 +193,7 @@ fn run(options: Options) {
   claim never uses files except [files.read, io.save_new, io.remove]
   claim before io.save_new(_, saved, _) {
     last Firing.best returned chosen
-      and last pot_list.parse(list) returned _
+      and last PotList.parse returned list
       and saved == rest_list(list, chosen.new_load.left())
   }
 
@@ -204,7 +206,8 @@ fn run(options: Options) {
   }
 
   kiln = read_file(options.kiln, text => Kiln.parse(text))
-  (list, ready) = read_file(options.pots, text => (Text(text), pot_list.parse(text)))
+  list = read_file(options.pots, text => PotList.parse(text))
+  ready = list.pots[..]
   if ready.is_empty() {
     fail Failure { stage: :reading, message: "{options.pots}: it lists no pots" }
   }

@@ -1,11 +1,11 @@
 import random
 import ./pots { temperatures }
-import ./samples { due }
+import ./samples { due, pots_in }
 
 const header = "name,diameter,height,temperature,promised,count\n"
 
 fn refusal(text: Str) -> Text {
-  _ = parse(text) catch e { return "{e}" }
+  _ = pots_in(text) catch e { return "{e}" }
   "accepted"
 }
 
@@ -20,18 +20,18 @@ test "a row stands for as many pots as its count" {
   }
 
   jar = Pot { ..mug, number: 2, name: "Jar, blue", promise: :no }
-  expect parse("{header}Mug,100,90,cone 6,yes,2\n\"Jar, blue\",100,90,cone 6,,\n")
+  expect pots_in("{header}Mug,100,90,cone 6,yes,2\n\"Jar, blue\",100,90,cone 6,,\n")
     == [mug, mug, jar]
-  expect parse(header) == [] and parse("{header},,,,,\n") == []
+  expect pots_in(header) == [] and pots_in("{header},,,,,\n") == []
 }
 
 test "a spreadsheet's semicolons, capitals, spaces and extra columns are accepted" {
   sheet = "Glaze; Name; Count; Promised; Temperature; Height; Diameter\r\nash; Mug; 1; Yes; Cone 6; 90; 100\r\n"
-  expect parse(sheet) == parse("{header}Mug,100,90,cone 6,yes,\n")
+  expect pots_in(sheet) == pots_in("{header}Mug,100,90,cone 6,yes,\n")
 }
 
 test "cone 06 isn't cone 6" {
-  expect temperatures(parse("{header}a,1,1,6,,\nb,1,1,06,,\nc,1,1, 6,,\n")) == ["6", "06"]
+  expect temperatures(pots_in("{header}a,1,1,6,,\nb,1,1,06,,\nc,1,1, 6,,\n")) == ["6", "06"]
 }
 
 test "temperatures match if they differ only in case or the spaces around them" {
@@ -39,12 +39,12 @@ test "temperatures match if they differ only in case or the spaces around them" 
     "6", "06", "6.5", "6,5", "-6", "6+", "60", "cone 6", "cone6", "1222", "1222 F", "1222 C",
   ]
   expect Set.of(different.map(temperature_key)).size == different.size
-  expect temperatures(parse("{header}a,1,1,Cône 6,,\nb,1,1,\u{a0}CÔNE 6 ,,\n")) == ["cône 6"]
+  expect temperatures(pots_in("{header}a,1,1,Cône 6,,\nb,1,1,\u{a0}CÔNE 6 ,,\n")) == ["cône 6"]
 }
 
 test "temperatures match however wide the spaces inside them are" {
   space = each("  ", "\u{a0}", "\u{202f}", " \t")
-  expect temperatures(parse("{header}a,1,1,cone 6,,\nb,1,1,cone{space}6,,\n")) == ["cone 6"]
+  expect temperatures(pots_in("{header}a,1,1,cone 6,,\nb,1,1,cone{space}6,,\n")) == ["cone 6"]
 }
 
 table Answer | cell: Str      | promise: Promise {
@@ -94,18 +94,18 @@ test "every pot of a file is read as written, whatever lies between the rows" (l
     }
   }
 
-  expect parse(text.replace(",", each(",", ";", "\t", "|"))) == expected
+  expect pots_in(text.replace(",", each(",", ";", "\t", "|"))) == expected
 }
 
 test "blank rows above the heading are skipped, and a mistake's line still counts them" {
   above = each("", "\u{feff}") + each(" ", ",,,,,") + each("\n", "\r\n")
-  expect parse("{above}{header}Mug,100,90,6,,\n") == parse("{header}Mug,100,90,6,,\n")
+  expect pots_in("{above}{header}Mug,100,90,6,,\n") == pots_in("{header}Mug,100,90,6,,\n")
   expect refusal("{above}{header}{above.trim_prefix("\u{feff}")}Mug,0,90,6,,\n")
     == "diameter: must be 1 to 10000, on line 4"
 }
 
 test "a line of spaces is a blank row" {
-  expect parse("{header}Mug,100,90,6,,\n  \n") == parse("{header}Mug,100,90,6,,\n")
+  expect pots_in("{header}Mug,100,90,6,,\n  \n") == pots_in("{header}Mug,100,90,6,,\n")
 }
 
 test "a row that's only partly filled in is refused, and never skipped" {
@@ -163,7 +163,7 @@ test "if two separators give all six columns, the first of comma, semicolon, tab
   (used, other) = (order[first], order[each(first + 1..4)])
   (names, row) = ("x,{header.trim()},y", "x,Mug,100,90,6,,,y")
   list = "{names.replace(",", other)}{names.replace(",", used)}\n{row.replace(",", used)}\n"
-  expect parse(list) == parse("{header}Mug,100,90,6,,\n")
+  expect pots_in(list) == pots_in("{header}Mug,100,90,6,,\n")
 }
 
 fn joined_rows(line: Int) -> Text {

@@ -1,12 +1,12 @@
 import random
-import ./pot_list { parse }
+import ./samples { pots_in }
 
 const header = "name,diameter,height,temperature,promised,count"
 
 // The rest of a list, if `counts` says how many pots of each row wait.
 fn rest(file: Str, counts: [Int]) -> Text {
-  rows = parse(file).chunks_by(pot => pot.number).map(row => row[0])
-  rest_list(file, rows.flat_map(pot => List.filled(counts[pot.number - 1], pot)))
+  rows = pots_in(file).chunks_by(pot => pot.number).map(row => row[0])
+  rest_list(PotList.parse(file), rows.flat_map(pot => List.filled(counts[pot.number - 1], pot)))
 }
 
 test "counts are lowered, and finished and blank rows are dropped" {
@@ -62,7 +62,7 @@ test "the rest of any list has its waiting pots, and every other cell as it was"
 
   written = rest(file, counts)
   expect csv.rows(written, separator) == expected
-  expect parse(written).size == counts.sum()
+  expect pots_in(written).size == counts.sum()
 }
 
 const marks: List<Text> = [",", ";", "\t", "|", "\"", " "]
@@ -87,9 +87,9 @@ test "a list and its rest are read, whatever its notes and their heading hold" (
     csv.add_exact_row(edit file, cells, separator, :lf)
   }
 
-  expect parse(file).size == 2 * row_count
+  expect pots_in(file).size == 2 * row_count
   for row in 1..=row_count {
     written = rest(file, List.filled_by(row_count, i => if i + 1 == row { 1 } else { 0 }))
-    expect parse(written).map(pot => pot.diameter) == [row]
+    expect pots_in(written).map(pot => pot.diameter) == [row]
   }
 }

@@ -4,7 +4,7 @@ import time { Date }
 import ./batch { Batch }
 import ./geometry { Length }
 import ./kiln { Kiln, PostStock }
-import ./pot_list
+import ./pot_list { PotList }
 import ./pots { Pot, Promise }
 
 pub const kiln_file: Str = embed "../examples/kiln.json"
@@ -15,7 +15,7 @@ pub fn garage_kiln() -> Kiln {
   Kiln.parse(kiln_file) catch _ { panic("the example is valid") }
 }
 
-pub fn pots_in(list: Str) -> List<Pot> { pot_list.parse(list) }
+pub fn pots_in(list: Str) -> List<Pot> { PotList.parse(list).pots }
 
 pub fn garage_pots() -> List<Pot> {
   pots_in(pots_file) catch _ { panic("the example is valid") }

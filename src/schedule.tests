@@ -1,5 +1,6 @@
 import random
 import ./load { Plan }
+import ./pot_list { PotList }
 import ./rest { rest_list }
 import ./samples { due, garage_kiln, pot, pots_in, random_kiln, random_pots, with_dates }
 import ./score { percent_full }
@@ -107,7 +108,7 @@ fn expect_rest_lists_to_give_the_schedule(terms: Terms, first_list: Str) {
     alone = Firing.best(terms.kiln, ready, labels, 1000, terms.min_fill).new_load
     expect unnumbered(alone.batch.pots) == unnumbered(load.batch.pots)
     expect alone.batch.temperature == load.batch.temperature and alone.plan == load.plan
-    list = rest_list(list, alone.left())
+    list = rest_list(PotList.parse(list), alone.left())
   }
 
   expect unnumbered(pots_in(list)) == unnumbered(schedule.left)
