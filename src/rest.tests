@@ -39,6 +39,11 @@ test "a list with two byte-order marks before a quote keeps both" {
   expect rest(file, [4]) == file.replace(",5", ",4")
 }
 
+test "a list with three byte-order marks before a quote keeps them all" {
+  file = "\u{feff}\u{feff}\u{feff}\"note\",{header}\n,Mug,9,9,6,,5\n"
+  expect rest(file, [4]) == file.replace(",5", ",4")
+}
+
 const notes: List<Text> = ["", " x ", "a,b", "a;b|c\td", "\"", "a\n,\nb", "\r\n", "=1+1", "é"]
 const blanks: List<Text> = ["", "", "\n", "  \r\n", ",,\n"]
 
