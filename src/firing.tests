@@ -62,7 +62,7 @@ fn fired_of(
   load = Firing.best(kiln, listed, temperatures(listed), steps, min_fill).new_load
   promises.map(promise => {
     listed.count(pot => pot.promise == promise)
-      - load.waiting().count(i => listed[i].promise == promise)
+      - load.waiting_indexes().count(i => listed[i].promise == promise)
   })
 }
 
@@ -98,28 +98,29 @@ test "a promise decides the temperature, and otherwise the fuller kiln does" {
   jar = pot(300, 300)
   bead = Pot { ..pot(20, 20), temperature: "cone 06" }
   both: List<Text> = ["cone 06", "cone 6"]
-  expect Firing.best(garage_kiln(), [bead, jar], both, 1000).new_load.waiting() == [0]
+  expect Firing.best(garage_kiln(), [bead, jar], both, 1000).new_load.waiting_indexes() == [0]
 
   promised = Pot { ..bead, promise: :yes }
-  expect Firing.best(garage_kiln(), [promised, jar], both, 1000).new_load.waiting() == [1]
+  expect Firing.best(garage_kiln(), [promised, jar], both, 1000).new_load.waiting_indexes() == [1]
 }
 
 test "the earliest date decides the temperature" {
   bead = Pot { ..pot(20, 20, due("2027-02-01")), temperature: "cone 06" }
   pots = List.filled(3, pot(100, 100, each(due("2027-02-02"), :yes))) + [bead]
   load = Firing.best(garage_kiln(), pots, ["cone 6", "cone 06"], 1000).new_load
-  expect load.waiting() == [0, 1, 2]
+  expect load.waiting_indexes() == [0, 1, 2]
 }
 
 test "an old plan with more promised pots loses to one with an earlier date" {
   pots = List.filled(2, pot(40, 510, :yes)) + [pot(400, 500, due("2027-01-20"))]
   firing = cone_6_firing(garage_kiln(), pots, 1000)
-  expect firing.old_load?.waiting() == [2] and firing.new_load.waiting() == [0, 1]
+  expect firing.old_load?.waiting_indexes() == [2] and firing.new_load.waiting_indexes() == [0, 1]
 }
 
 test "a tie between temperatures goes to the first" {
   pots = [pot(50, 50), Pot { ..pot(50, 50), temperature: "cone 06" }]
-  expect Firing.best(garage_kiln(), pots, ["cone 6", "cone 06"], 1000).new_load.waiting() == [1]
+  expect Firing.best(garage_kiln(), pots, ["cone 6", "cone 06"], 1000).new_load.waiting_indexes()
+    == [1]
 }
 
 test "the best of three temperatures is fired, wherever it is in the list" {
@@ -136,14 +137,15 @@ test "the best of three temperatures is fired, wherever it is in the list" {
 test "with equal volume, more pots make the better load" {
   tall = Pot { ..pot(100, 100), temperature: "cone 06" }
   pots = [tall, pot(100, 50), pot(100, 50)]
-  expect Firing.best(garage_kiln(), pots, ["cone 06", "cone 6"], 1000).new_load.waiting() == [0]
+  expect Firing.best(garage_kiln(), pots, ["cone 06", "cone 6"], 1000).new_load.waiting_indexes()
+    == [0]
 }
 
 test "an old plan that wins by breaking a rule is set aside" {
   spot = Spot { shelf: 0, center: middle }
   OldModule.tallest_first.answer_next(Plan { post_heights: [], spots: [spot, spot] })
   firing = cone_6_firing(garage_kiln(), [pot(400, 400), pot(400, 400)], 1000)
-  expect firing.old_load is none and firing.new_load.waiting().size == 1
+  expect firing.old_load is none and firing.new_load.waiting_indexes().size == 1
 }
 
 test "the old clearance check can veto the new plan" {
@@ -158,36 +160,36 @@ fn in_garage(pots: [Pot], min_fill: MinFill) -> Firing {
 // These fill 19.47% and 19.65%.
 test "the minimum is for the percentage that's printed" {
   (basin, tub) = (pot(400, 111, due("2027-02-01")), pot(400, 112))
-  expect in_garage([basin], 19).new_load.fired() == [basin]
-  expect in_garage([basin], 20).new_load.left() == [basin]
-  expect in_garage([basin], 20).old_load?.left() == [basin]
-  expect in_garage([tub], 20).new_load.fired() == [tub]
-  expect in_garage([tub], 21).new_load.left() == [tub]
+  expect in_garage([basin], 19).new_load.fired_pots() == [basin]
+  expect in_garage([basin], 20).new_load.waiting_pots() == [basin]
+  expect in_garage([basin], 20).old_load?.waiting_pots() == [basin]
+  expect in_garage([tub], 20).new_load.fired_pots() == [tub]
+  expect in_garage([tub], 21).new_load.waiting_pots() == [tub]
 }
 
 test "a temperature whose load is too small is passed over for the best of the others" {
   tile = Pot { ..pot(50, 10, :yes), temperature: "cone 04" }
   jar = Pot { ..pot(300, 300, :yes), temperature: "cone 10" }
   pots = [tile, tile, pot(400, 500), jar]
-  expect in_garage(pots, 0).new_load.fired() == [tile, tile]
-  expect in_garage(pots, 30).new_load.fired() == [jar]
-  expect in_garage(pots, 31).new_load.fired() == [pot(400, 500)]
-  expect in_garage(pots, 89).new_load.fired() == []
+  expect in_garage(pots, 0).new_load.fired_pots() == [tile, tile]
+  expect in_garage(pots, 30).new_load.fired_pots() == [jar]
+  expect in_garage(pots, 31).new_load.fired_pots() == [pot(400, 500)]
+  expect in_garage(pots, 89).new_load.fired_pots() == []
 }
 
 test "a promised pot is fired once other pots fill the kiln around it" {
   pots = [pot(50, 10, due("2027-02-01")), pot(50, 10, :yes), pot(300, 300)]
-  expect in_garage(pots, 20).new_load.fired() == pots
+  expect in_garage(pots, 20).new_load.fired_pots() == pots
 }
 
 test "the old plan's load is fired if it's big enough and the new one isn't" {
   (dish, urn) = (pot(400, 50, :yes), pot(400, 400))
-  expect in_garage([dish, urn], 9).new_load.fired() == [dish]
+  expect in_garage([dish, urn], 9).new_load.fired_pots() == [dish]
   firing = in_garage([dish, urn], 10)
-  expect firing.new_load.fired() == [urn] and firing.old_load == firing.new_load
+  expect firing.new_load.fired_pots() == [urn] and firing.old_load == firing.new_load
 
   jar = Pot { ..pot(300, 300), temperature: "cone 04" }
-  expect in_garage([jar, dish, urn], 10).new_load.fired() == [urn]
+  expect in_garage([jar, dish, urn], 10).new_load.fired_pots() == [urn]
 }
 
 // The urn and the cup tie on the first date, and only the cup leaves room for the tile. The old
@@ -198,9 +200,9 @@ test "a later pot can't hold back an earlier one by making its load too small" {
   (urn, cup, tile) = (pot(300, 400, sooner), pot(150, 50, sooner), pot(150, 10, later))
   (stick, bead) = (pot(150, 450), pot(20, 20))
   pots = [urn, cup, tile, stick, bead]
-  expect cone_6_firing(kiln, pots, 5000).new_load.left() == [urn]
+  expect cone_6_firing(kiln, pots, 5000).new_load.waiting_pots() == [urn]
   firing = cone_6_firing(kiln, pots, 5000, min_fill: 20)
-  expect firing.new_load.fired() == [urn, bead] and firing.old_load?.fired() == []
+  expect firing.new_load.fired_pots() == [urn, bead] and firing.old_load?.fired_pots() == []
 }
 
 test "with a minimum too, less urgent pots never cost more urgent ones a place" (seed: u32) {
@@ -226,8 +228,9 @@ test "a minimum holds back just the loads that are under it" (seed: u32) {
   old_free = free.old_load else panic("the old plan is valid")
   old_held = held.old_load else panic("the old plan is valid")
 
-  expect old_held.fired() == if percent_full(old_free) < min_fill { [] } else { old_free.fired() }
-  expect held.new_load.fired() == [] or percent_full(held.new_load) >= min_fill
+  expect old_held.fired_pots()
+    == if percent_full(old_free) < min_fill { [] } else { old_free.fired_pots() }
+  expect held.new_load.fired_pots() == [] or percent_full(held.new_load) >= min_fill
   expect not is_better(old_held, held.new_load)
   if percent_full(free.new_load) >= min_fill {
     expect held.new_load == free.new_load or is_better(held.new_load, free.new_load)
@@ -274,13 +277,13 @@ test "pots that go in together when they're all yes go in with dates too" (seed:
   kiln = random_kiln(edit rng)
   steps = if rng.chance(0.5) { 0 } else { 1000 }
   crowd = random_pots(edit rng) + random_pots(edit rng)
-  pots = with_dates(cone_6_firing(kiln, crowd, steps).new_load.fired(), edit rng)
+  pots = with_dates(cone_6_firing(kiln, crowd, steps).new_load.fired_pots(), edit rng)
   load = cone_6_firing(kiln, pots, steps).new_load
   if not pots.any(pot => pot.promise is :due(_)) { return }
   for rank in Set.of(pots.map(pot => pot.rank())).keys().sorted() {
     urgent = all_with(:yes, pots.filter(pot => pot.rank() <= rank))
-    if cone_6_firing(kiln, urgent, steps).new_load.left() != [] { break }
-    expect load.left().all(pot => pot.rank() > rank)
+    if cone_6_firing(kiln, urgent, steps).new_load.waiting_pots() != [] { break }
+    expect load.waiting_pots().all(pot => pot.rank() > rank)
   }
 }
 
@@ -305,7 +308,7 @@ fn kept_from_a_spare_shelf(load: Load) -> List<Size> {
   raised: List<Spot?> =
     load.plan.spots.map(place => { place.map(spot => Spot { ..spot, shelf: spot.shelf + 1 }) })
 
-  load.waiting().filter(i => {
+  load.waiting_indexes().filter(i => {
     center = place_among_posts(load.batch.kiln, load.batch.pots[i].diameter) else return false
     load.batch.kiln.posts.any(stock => {
       var plan = Plan { post_heights: [stock.height] + load.plan.post_heights, spots: raised }
@@ -322,7 +325,7 @@ test "no pot waits that one more shelf would hold, whichever plan wins" (seed: u
   steps = if rng.chance(0.5) { 0 } else { 1000 }
   min_fill = if rng.chance(0.5) { 0 } else { rng.between(1, 30) }
   load = cone_6_firing(kiln, pots, steps, min_fill).new_load
-  expect load.fired() == [] or kept_from_a_spare_shelf(load) == []
+  expect load.fired_pots() == [] or kept_from_a_spare_shelf(load) == []
 }
 
 // The first pot covers the top shelf.
@@ -333,5 +336,5 @@ test "a spare shelf takes the widest pot that fits between its posts" (seed: u32
   var diameter: Length = kiln.shelf_diameter - 2 * (kiln.post_diameter + kiln.gap) + 2
   while place_among_posts(kiln, diameter) is none { diameter -= 1 }
   pots = [pot(kiln.shelf_diameter, 100), pot(diameter, 10)]
-  expect cone_6_firing(kiln, pots, 0).new_load.waiting() == []
+  expect cone_6_firing(kiln, pots, 0).new_load.waiting_indexes() == []
 }

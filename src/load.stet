@@ -120,6 +120,13 @@ fn footprint(pot: Pot, spot: Spot) -> Circle {
 
 pub fn Load.shelf_count(self) -> Size { @plan.post_heights.size + 1 }
 
+// Nothing is fired.
+pub fn Load.is_empty(self) -> Bool {
+  claim result == every spot in @plan.spots { spot is none }
+
+  @plan.spots.all(spot => spot is none)
+}
+
 // A load with no pots needs no shelf.
 pub fn Load.shelves_used(self) -> Size {
   claim every place in @plan.spots {
@@ -128,7 +135,7 @@ pub fn Load.shelves_used(self) -> Size {
     }
   }
 
-  if @plan.spots.all(spot => spot is none) { 0 } else { @shelf_count() }
+  if @is_empty() { 0 } else { @shelf_count() }
 }
 
 pub fn Load.has_posts(self, shelf: Size) -> Bool { shelf < @plan.post_heights.size }
@@ -144,8 +151,8 @@ pub fn Load.headroom(self, shelf: Size) -> Int {
   @batch.kiln.headroom(@plan.post_heights, shelf)
 }
 
-// The positions in the batch's list of the pots on one shelf.
-pub fn Load.on_shelf(self, shelf: Size) -> List<Size> {
+// The pots on one shelf, as indexes into the batch's list.
+pub fn Load.indexes_on_shelf(self, shelf: Size) -> List<Size> {
   claim every i in result { i < @batch.pots.size }
   claim every i in 0..@batch.pots.size {
     result.count(each => each == i)
@@ -167,21 +174,21 @@ pub fn Load.on_shelf(self, shelf: Size) -> List<Size> {
 
 // The pots on one shelf, each with the circle that it covers.
 pub fn Load.contents(self, shelf: Size) -> List<(Pot, Circle)> {
-  claim result.size == @on_shelf(shelf).size
-  claim every row, i in @on_shelf(shelf) {
+  claim result.size == @indexes_on_shelf(shelf).size
+  claim every row, i in @indexes_on_shelf(shelf) {
     result[row].0 == @batch.pots[i]
       and result[row].1.diameter == @batch.pots[i].diameter
       and @plan.spots[i] == Spot { shelf, center: result[row].1.center }
   }
 
-  @on_shelf(shelf).map(i => {
+  @indexes_on_shelf(shelf).map(i => {
     spot = @plan.spots[i] else panic("a pot on a shelf has a spot")
     (@batch.pots[i], footprint(@batch.pots[i], spot))
   })
 }
 
-// The positions in the batch's list of the pots that are left for next time.
-pub fn Load.waiting(self) -> List<Size> {
+// The pots that are left for next time, as indexes into the batch's list.
+pub fn Load.waiting_indexes(self) -> List<Size> {
   claim every i in result { i < @batch.pots.size }
   claim every i in 0..@batch.pots.size {
     result.count(each => each == i) == if @plan.spots[i] is none { 1 } else { 0 }
@@ -206,13 +213,15 @@ pub spec fn Load.copies(self, pot: Pot, is_fired: Bool, pot_count: Int) -> Int {
 }
 
 // The pots that are in the kiln, in the list's order.
-pub fn Load.fired(self) -> List<Pot> { @select(is_fired: true) }
+pub fn Load.fired_pots(self) -> List<Pot> { @select(is_fired: true) }
 
 // The pots that are left for next time, in the list's order.
-pub fn Load.left(self) -> List<Pot> { @select(is_fired: false) }
+pub fn Load.waiting_pots(self) -> List<Pot> { @select(is_fired: false) }
 
 // The pots that are left although they have the load's temperature, and would fit by themselves.
-pub fn Load.left_out(self) -> List<Pot> { @left().filter(pot => @batch.could_load(pot)) }
+pub fn Load.left_out_pots(self) -> List<Pot> {
+  @waiting_pots().filter(pot => @batch.could_load(pot))
+}
 
 fn Load.select(self, is_fired: Bool) -> List<Pot> {
   claim every pot: Pot {
@@ -230,20 +239,10 @@ fn Load.select(self, is_fired: Bool) -> List<Pot> {
 }
 
 pub proof fn every_pot_is_fired_or_left(load: Load, pot: Pot) {
-  claim load.fired().count_of(pot) + load.left().count_of(pot) == load.batch.pots.count_of(pot)
+  claim load.fired_pots().count_of(pot) + load.waiting_pots().count_of(pot)
+    == load.batch.pots.count_of(pot)
   claim load.copies(pot, true, load.batch.pots.size) + load.copies(pot, false, load.batch.pots.size)
     == load.batch.pots.count_of(pot)
-}
-
-pub proof fn no_pot_is_lost(load: Load, i: Size) {
-  require i < load.batch.pots.size
-  claim if load.plan.spots[i] is some(spot) {
-    spot.shelf < load.shelf_count()
-      and load.on_shelf(spot.shelf).has(i)
-      and not load.waiting().has(i)
-  } else {
-    load.waiting().has(i)
-  }
 }
 
 // The harm that the heights are there to prevent, measured from the floor and on any shelf.

@@ -48,5 +48,7 @@ test "each pot is on one shelf or waiting" {
   plan = Plan { post_heights: [100], spots: [at(1, 0, 0), none, at(0, 0, 0)] }
   load = Load.checked(at_cone_6(garage_kiln(), List.filled(3, pot(100, 50))), plan)
     else panic("the plan is valid")
-  expect load.on_shelf(0) == [2] and load.on_shelf(1) == [0] and load.waiting() == [1]
+  expect load.indexes_on_shelf(0) == [2]
+    and load.indexes_on_shelf(1) == [0]
+    and load.waiting_indexes() == [1]
 }

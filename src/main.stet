@@ -194,7 +194,7 @@ fn run(options: Options) {
   claim before io.save_new(_, saved, _) {
     last Firing.best returned chosen
       and last PotList.parse returned list
-      and saved == rest_list(list, chosen.new_load.left())
+      and saved == rest_list(list, chosen.new_load.waiting_pots())
   }
 
   claim before io.remove(_, _) {
@@ -228,7 +228,7 @@ fn run(options: Options) {
   firing = planned(() => Firing.best(kiln, ready, temperatures, search.default_steps, min_fill))
   page = report(firing, temperature)
   if options.rest is some(file) {
-    save_and_print(file.path(), rest_list(list, firing.new_load.left()), page)
+    save_and_print(file.path(), rest_list(list, firing.new_load.waiting_pots()), page)
   } else {
     print(page)
   }

@@ -34,7 +34,7 @@ test "the potter may choose another temperature" {
 test "following the page loads every pot of the file, and keeps the rules" {
   list = header + "Dish,300,30,cone 6,,\nBowl,300,90,cone 6,yes,2\nJug,120,200,cone 6,,3\n"
   load = Page.read(printed("", list)).load(garage_kiln(), pots_in(list))
-  expect load is some(followed) and followed.waiting() == [] and followed.shelf_count() == 4
+  expect load is some(followed) and followed.waiting_indexes() == [] and followed.shelf_count() == 4
 }
 
 test "a pot of any date is promised, and its label gives the date" {

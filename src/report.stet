@@ -34,7 +34,7 @@ pub fn report(firing: Firing, asked: Text? = none) -> Text {
   }
 
   var sections: List<Text> = ["{first_line}\n"]
-  if load.shelves_used() > 0 { sections.push("{legend}\n") }
+  if not load.is_empty() { sections.push("{legend}\n") }
   if load.shelves_used() > 1 { sections.push(post_section(load.batch.kiln)) }
   for shelf in 0..load.shelves_used() { sections.push(shelf_section(load, shelf)) }
 
@@ -46,7 +46,7 @@ pub fn report(firing: Firing, asked: Text? = none) -> Text {
   }
 
   sections.push(totals(loads))
-  lefts = loads.map(each => each.left())
+  lefts = loads.map(each => each.waiting_pots())
   sections.push(
     if is_held {
       leftovers(load.batch.kiln, asked, :load_too_small, lefts)
@@ -61,15 +61,15 @@ pub fn report(firing: Firing, asked: Text? = none) -> Text {
 // Nothing is fired, although there's a pot that would fit.
 fn is_held_back(firing: Firing, asked: Text?) -> Bool {
   load = firing.new_load
-  firing.min_fill > 0 and load.shelves_used() == 0 and load.batch.pots.any(pot => {
+  firing.min_fill > 0 and load.is_empty() and load.batch.pots.any(pot => {
     load.batch.kiln.misfit(pot) is none and (asked is none or asked == pot.temperature)
   })
 }
 
 fn headline(load: Load) -> Text {
   temperature = printf.replace_control_chars(load.batch.temperature)
+  if load.is_empty() { return "No pot for {temperature} fits in this kiln." }
   pots = Score.of(load).pots
-  if pots == 0 { return "No pot for {temperature} fits in this kiln." }
   "Fire at {temperature}: {pots.with_noun("pot", "pots")} on {load.shelf_count().with_noun("shelf", "shelves")}."
 }
 
@@ -119,9 +119,9 @@ fn totals(loads: [Load]) -> Text {
   rows: List<List<Text>> = [
     [""] + plan_names(loads.size),
     ["Pots fired"] + loads.map(load => "{Score.of(load).pots}"),
-    ["Pots waiting"] + loads.map(load => "{load.waiting().size}"),
+    ["Pots waiting"] + loads.map(load => "{load.waiting_indexes().size}"),
     ["Promised pots waiting"]
-      + loads.map(load => "{load.waiting().count(i => load.batch.pots[i].is_promised())}"),
+      + loads.map(load => "{load.waiting_indexes().count(i => load.batch.pots[i].is_promised())}"),
     ["Space filled"] + loads.map(load => "{percent_full(load)}%"),
     ["Shelves"] + loads.map(load => "{load.shelves_used()}"),
     ["Posts"] + loads.map(load => "{posts_per_shelf * load.plan.post_heights.size}"),

@@ -14,9 +14,9 @@ pub type Schedule {
 }
   // Each firing is planned from just what the one before it left.
   claim every i, load in @loads {
-    load.batch.pots == if i == 0 { @pots } else { @loads[i - 1].left() }
+    load.batch.pots == if i == 0 { @pots } else { @loads[i - 1].waiting_pots() }
   }
-  claim @left == if @loads.last() is some(load) { load.left() } else { @pots }
+  claim @left == if @loads.last() is some(load) { load.waiting_pots() } else { @pots }
 
   // Every pot is fired once or left once.
   claim every pot: Pot {
@@ -50,7 +50,7 @@ fn Schedule.add(edit self, load: Load) {
   }
 
   @loads.push(load)
-  @left = load.left()
+  @left = load.waiting_pots()
 }
 
 spec fn Schedule.follows(self, terms: Terms, pots: [Pot]) -> Bool {
@@ -84,7 +84,7 @@ pub fn Schedule.new_plan(terms: Terms, pots: [Pot], steps: Int) -> Schedule {
     labels = terms.temperatures_of(schedule.left)
     if labels.is_empty() { break }
     load = Firing.best(terms.kiln, schedule.left, labels, steps, terms.min_fill).new_load
-    if load.fired().is_empty() { break }
+    if load.is_empty() { break }
     schedule.add(load)
   }
 
@@ -100,7 +100,7 @@ pub fn Schedule.old_plan(terms: Terms, pots: [Pot]) -> Schedule? {
     labels = terms.temperatures_of(schedule.left)
     if labels.is_empty() { break }
     load = try best_old_load(terms.kiln, schedule.left, labels, terms.min_fill)
-    if load.fired().is_empty() { break }
+    if load.is_empty() { break }
     schedule.add(load)
   }
 

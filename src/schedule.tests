@@ -14,7 +14,7 @@ fn both_plans(terms: Terms, pots: [Pot]) -> List<Schedule> {
   [Schedule.new_plan(terms, pots, 1000), old_plan]
 }
 
-fn Schedule.fired(self) -> List<List<Pot>> { @loads.map(load => load.fired()) }
+fn Schedule.fired(self) -> List<List<Pot>> { @loads.map(load => load.fired_pots()) }
 
 test "firings end when no pot that's left fits, or at the limit" {
   (urn, platter) = (pot(400, 500), pot(401, 10))
@@ -108,7 +108,7 @@ fn expect_rest_lists_to_give_the_schedule(terms: Terms, first_list: Str) {
     alone = Firing.best(terms.kiln, ready, labels, 1000, terms.min_fill).new_load
     expect unnumbered(alone.batch.pots) == unnumbered(load.batch.pots)
     expect alone.batch.temperature == load.batch.temperature and alone.plan == load.plan
-    list = rest_list(PotList.parse(list), alone.left())
+    list = rest_list(PotList.parse(list), alone.waiting_pots())
   }
 
   expect unnumbered(pots_in(list)) == unnumbered(schedule.left)

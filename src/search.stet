@@ -42,7 +42,7 @@ pub fn one_more_shelf(load: Load) -> Plan? {
   })
 
   // Promised pots count by their number, so the narrowest go first. Others count by their bulk.
-  queue = load.waiting().filter(i => load.batch.could_load(pots[i])).sorted_by(i => {
+  queue = load.waiting_indexes().filter(i => load.batch.could_load(pots[i])).sorted_by(i => {
     pot = pots[i]
     (pot.rank(), if pot.is_promised() { pot.diameter } else { -pot.bulk() })
   })

@@ -15,36 +15,36 @@ fn searched(kiln: Kiln, pots: [Pot], steps: Int = 20_000) -> Load {
 
 test "a few pots take just one shelf" {
   load = searched(garage_kiln(), List.filled(4, pot(100, 80)))
-  expect load.waiting() == [] and load.shelf_count() == 1
+  expect load.waiting_indexes() == [] and load.shelf_count() == 1
 }
 
 test "nothing to fire is an empty plan" {
   expect searched(garage_kiln(), []).plan == Plan { post_heights: [], spots: [] }
-  expect searched(garage_kiln(), [pot(401, 10), pot(10, 546)]).waiting() == [0, 1]
+  expect searched(garage_kiln(), [pot(401, 10), pot(10, 546)]).waiting_indexes() == [0, 1]
 }
 
 test "a pot that fills the kiln exactly goes in" {
-  expect searched(garage_kiln(), [pot(400, 545)]).waiting() == []
+  expect searched(garage_kiln(), [pot(400, 545)]).waiting_indexes() == []
 }
 
 test "the tallest pot goes on top, where it needs no posts" {
   load = searched(garage_kiln(), [pot(300, 300), pot(300, 90), pot(300, 90)])
-  expect load.waiting() == [] and load.plan.post_heights == [100, 100]
+  expect load.waiting_indexes() == [] and load.plan.post_heights == [100, 100]
   expect load.plan.spots[0]?.shelf == 2
 }
 
 test "a small promised pot goes ahead of one that would fill the kiln" {
-  expect searched(garage_kiln(), [pot(400, 545), pot(30, 30, :yes)]).waiting() == [0]
+  expect searched(garage_kiln(), [pot(400, 545), pot(30, 30, :yes)]).waiting_indexes() == [0]
 }
 
 test "even with no time, a promised pot goes in ahead of a crowd of larger ones" {
   pots = List.filled(500, pot(400, 545)) + [pot(399, 544, :yes)]
-  expect searched(garage_kiln(), pots, steps: 0).on_shelf(0) == [500]
+  expect searched(garage_kiln(), pots, steps: 0).indexes_on_shelf(0) == [500]
 }
 
 test "even with no time, the earliest date goes in ahead of a crowd of later ones" {
   pots = List.filled(500, pot(400, 545, due("2027-02-02"))) + [pot(399, 544, due("2027-02-01"))]
-  expect searched(garage_kiln(), pots, steps: 0).on_shelf(0) == [500]
+  expect searched(garage_kiln(), pots, steps: 0).indexes_on_shelf(0) == [500]
 }
 
 test "the rules hold, and the kiln isn't empty if a pot could go in" (seed: u32) {
@@ -52,7 +52,7 @@ test "the rules hold, and the kiln isn't empty if a pot could go in" (seed: u32)
   kiln = random_kiln(edit rng)
   pots = random_pots(edit rng)
   could_go_in = pots.any(pot => pot.temperature == "cone 6" and kiln.misfit(pot) is none)
-  expect (searched(kiln, pots, steps: 3000).waiting().size < pots.size) == could_go_in
+  expect (searched(kiln, pots, steps: 3000).waiting_indexes().size < pots.size) == could_go_in
 }
 
 test "even with no time, the search keeps all that its start had gained" (seed: u32) {
@@ -121,7 +121,7 @@ fn expect_the_best_load(seed: u32, has_dates: Bool, steps: Int) {
   // A firing plans the most urgent pots first, and the search then goes on from there.
   best = merit(best_of(loads))
   for load in [searched(kiln, pots, 200_000), cone_6_firing(kiln, pots, steps).new_load] {
-    expect merit(load.fired()) == best
+    expect merit(load.fired_pots()) == best
   }
 }
 
@@ -147,7 +147,7 @@ test "with a minimum, it finds the best load of such pots that's big enough" (se
   missed = garage_percent(best_of(loads))
   min_fill = rng.choice(loads.map(garage_percent).filter(percent => percent > missed)) else return
   best = best_of(loads.filter(load => garage_percent(load) >= min_fill))
-  expect merit(cone_6_firing(kiln, pots, 2_000_000, min_fill).new_load.fired()) == merit(best)
+  expect merit(cone_6_firing(kiln, pots, 2_000_000, min_fill).new_load.fired_pots()) == merit(best)
 }
 
 test "a crowd of small pots gets every shelf, even when there's no time to try every stack" {
@@ -158,7 +158,7 @@ test "eleven promised plates get the shortest posts, which leaves room for a pro
   posts = [25, 50, 75, 100, 150, 200, 250].map(height => PostStock { height, count: 33 })
   kiln = Kiln { ..garage_kiln(), shelves: 12, posts }
   pots = List.filled(11, pot(300, 15, :yes)) + [pot(100, 100, :yes)]
-  expect searched(kiln, pots, default_steps).waiting() == []
+  expect searched(kiln, pots, default_steps).waiting_indexes() == []
 }
 
 // A load that fills its kiln to the lid, from a store that has many other posts. Each shelf has one
@@ -185,7 +185,7 @@ test "the pots of a load that's known to fit all go in, however tall the stack" 
   known = tight_load(edit rng)
   var pots = copy known.batch.pots
   rng.shuffle(edit pots)
-  expect searched(known.batch.kiln, pots, default_steps).waiting() == []
+  expect searched(known.batch.kiln, pots, default_steps).waiting_indexes() == []
 }
 
 test "posts that are taller than their pots need don't keep out the last shelf" {
@@ -209,15 +209,15 @@ test "posts that are taller than their pots need don't keep out the last shelf" 
   ]
 
   pots = sizes.map(((diameter, height)) => pot(diameter, height, :yes))
-  expect searched(kiln, pots, default_steps).waiting() == []
+  expect searched(kiln, pots, default_steps).waiting_indexes() == []
 }
 
 test "given a minimum, it adds to a load that reaches it, and no promise can make that too small" {
   pots = [pot(300, 500), pot(400, 50, :yes), pot(30, 30, :yes), pot(380, 40, :yes)]
   plan = Plan { post_heights: [], spots: [Spot { shelf: 0, center: middle }, none, none, none] }
   urn_alone = Load.checked(at_cone_6(garage_kiln(), pots), plan) else panic("the urn fits")
-  expect searched_from(urn_alone, 20_000).waiting().has(0)
-  expect searched_from(urn_alone, 20_000, min_fill: 49).waiting() == [1, 3]
+  expect searched_from(urn_alone, 20_000).waiting_indexes().has(0)
+  expect searched_from(urn_alone, 20_000, min_fill: 49).waiting_indexes() == [1, 3]
 }
 
 test "a search from a load that reaches the minimum finds one that's no worse" (seed: u32) {

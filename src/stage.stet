@@ -138,7 +138,7 @@ fn Stage.try_by_date(self) -> Load {
 // this plans them afresh as such a list. It isn't tried once a more urgent pot has been left out,
 // or every later date would cost a full search.
 fn Stage.try_as_all_yes(self, by_date: Load) -> Load? {
-  left_out = by_date.left_out()
+  left_out = by_date.left_out_pots()
   is_called_for = not left_out.is_empty()
     and not left_out.any(pot => pot.rank() < @rank)
     and @loadable.any(pot => @has_earlier_date(pot))
@@ -163,7 +163,7 @@ fn Stage.try_from_rival(self, to_fire: Load, old_to_fire: Load?) -> Load? {
 // tried all this.
 fn Stage.try_without_promises(self, to_fire: Load) -> Load? {
   (batch, steps, min_fill) = (@request.batch, @request.steps, @request.min_fill)
-  is_called_for = to_fire.shelves_used() == 0
+  is_called_for = to_fire.is_empty()
     and @has_pots_to_add()
     and @loadable.any(pot => pot.is_promised())
     and could_reach(batch.kiln, @loadable, min_fill)
@@ -180,7 +180,8 @@ const nearly_full_step_divisor = 20
 // such pots would.
 fn Stage.steps_for_adding(self) -> Int {
   if not @has_pots_to_add() { return 0 }
-  is_nearly_full = @start.is_tight or @start.any_size.left_out().any(pot => @has_earlier_date(pot))
+  is_nearly_full =
+    @start.is_tight or @start.any_size.left_out_pots().any(pot => @has_earlier_date(pot))
   if is_nearly_full { @request.steps / nearly_full_step_divisor } else { @request.steps }
 }
 

@@ -36,7 +36,7 @@ pub fn timetable(terms: Terms, plans: [Schedule], days: [Date]) -> Text {
 
 fn firing_section(number: Int, day: Date, load: Load) -> Text {
   var counts = Map<Pot, Int>()
-  for pot in load.fired() { counts.increment(pot) }
+  for pot in load.fired_pots() { counts.increment(pot) }
 
   var rows: List<List<Text>> = [["No.", "Pot", "Count"]]
   for pot, count in counts {
@@ -51,7 +51,7 @@ fn firing_section(number: Int, day: Date, load: Load) -> Text {
 fn fired_late(plan: Schedule, days: [Date]) -> Int {
   var late = 0
   for i, load in plan.loads {
-    late += load.fired().count(pot => pot.days_late(days[i]) is not none)
+    late += load.fired_pots().count(pot => pot.days_late(days[i]) is not none)
   }
 
   late
@@ -61,7 +61,7 @@ fn totals(plans: [Schedule], days: [Date]) -> Text {
   rows: List<List<Text>> = [
     [""] + plan_names(plans.size),
     ["Firings"] + plans.map(plan => "{plan.loads.size}"),
-    ["Pots fired"] + plans.map(plan => "{plan.loads.sum(load => load.fired().size)}"),
+    ["Pots fired"] + plans.map(plan => "{plan.loads.sum(load => load.fired_pots().size)}"),
     ["Pots fired late"] + plans.map(plan => "{fired_late(plan, days)}"),
     ["Pots waiting"] + plans.map(plan => "{plan.left.size}"),
     ["Promised pots waiting"] + plans.map(plan => "{plan.left.count(pot => pot.is_promised())}"),
