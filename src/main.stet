@@ -53,25 +53,25 @@ table Phase | exit_code: u8 {
   writing   | 3
 }
 
-data Failure { stage: Phase, message: Text }
+data Failure { phase: Phase, message: Text }
 
 fn read_file<T: Owned, E: Shown>(file: cli.File, parse: fn(Str) -> T fails E) -> T {
   text = io.read_text(file.path()) catch e {
-    fail Failure { stage: :reading, message: "{e.unquoted()}" }
+    fail Failure { phase: :reading, message: "{e.unquoted()}" }
   }
 
-  parse(text) catch e { fail Failure { stage: :reading, message: "{file}: {e}" } }
+  parse(text) catch e { fail Failure { phase: :reading, message: "{file}: {e}" } }
 }
 
-fn temperatures_to_try(ready: [Pot], asked: Text?) -> List<Text> {
-  listed = pots.temperatures(ready)
-  key = pots.temperature_key(asked else return listed)
-  if not listed.has(key) {
-    message = "no pot fires at {key}, and the list has: {listed.join(", ")}"
-    fail Failure { stage: :reading, message }
+// The temperature that --temperature names, which is refused unless some pot has it.
+fn chosen_temperature(ready: [Pot], asked: Text?) -> Text? {
+  key = pots.temperature_key(try asked)
+  if not ready.any(pot => pot.temperature == key) {
+    message = "no pot fires at {key}, and the list has: {pots.temperatures(ready).join(", ")}"
+    fail Failure { phase: :reading, message }
   }
 
-  [key]
+  key
 }
 
 fn planned<T: Owned>(plan: fn() -> T fails glue.LibraryError | Vetoed) -> T {
@@ -81,7 +81,7 @@ fn planned<T: Owned>(plan: fn() -> T fails glue.LibraryError | Vetoed) -> T {
       Vetoed(veto) => "the old module's check refused the plan: {veto.problems.join("; ")}"
     }
 
-    fail Failure { stage: :planning, message }
+    fail Failure { phase: :planning, message }
   }
 }
 
@@ -100,7 +100,7 @@ fn schedule_text(terms: Terms, ready: [Pot], first_day: RealDate, days_apart: Da
 
   longest = plans.map(plan => plan.loads.size).max() else panic("there's a new plan")
   days = firing_days(first_day, days_apart, longest) else fail Failure {
-    stage: :reading,
+    phase: :reading,
     message: "--from: the firings would go past the year 9999",
   }
 
@@ -108,11 +108,11 @@ fn schedule_text(terms: Terms, ready: [Pot], first_day: RealDate, days_apart: Da
 }
 
 fn output_lost(error: io.Error) -> Failure {
-  Failure { stage: :writing, message: "the output is incomplete: {error}" }
+  Failure { phase: :writing, message: "the output is incomplete: {error}" }
 }
 
 fn rest_exists(file: Path) -> Failure {
-  Failure { stage: :reading, message: "{file.display()}: it exists already, and is left alone" }
+  Failure { phase: :reading, message: "{file.display()}: it exists already, and is left alone" }
 }
 
 fn print(page: Str) {
@@ -123,7 +123,7 @@ fn print(page: Str) {
 fn save_and_print(file: Path, list: Str, page: Str) {
   io.save_new(file, list) catch e {
     if e.reason is :exists { fail rest_exists(file) }
-    failure = Failure { stage: :writing, message: "{e.unquoted()}" }
+    failure = Failure { phase: :writing, message: "{e.unquoted()}" }
 
     // A save can fail at its last sync, when the file is there already.
     is_there = (io.read_text(file) == list) catch _ { false }
@@ -209,11 +209,10 @@ fn run(options: Options) {
   list = read_file(options.pots, text => PotList.parse(text))
   ready = list.pots[..]
   if ready.is_empty() {
-    fail Failure { stage: :reading, message: "{options.pots}: it lists no pots" }
+    fail Failure { phase: :reading, message: "{options.pots}: it lists no pots" }
   }
 
-  temperatures = temperatures_to_try(ready, options.temperature)
-  temperature = options.temperature.map(asked => pots.temperature_key(asked))
+  temperature = chosen_temperature(ready, options.temperature)
   min_fill = options.min_fill else 0
   if options.first_day is some(first_day) {
     terms = Terms { kiln, temperature, most_firings: options.most_firings else 20, min_fill }
@@ -225,6 +224,7 @@ fn run(options: Options) {
     fail rest_exists(file.path())
   }
 
+  temperatures = pots.temperatures_to_try(ready, temperature)
   firing = planned(() => Firing.best(kiln, ready, temperatures, search.default_steps, min_fill))
   page = report(firing, temperature)
   if options.rest is some(file) {
@@ -237,7 +237,7 @@ fn run(options: Options) {
 fn main() -> u8 {
   options = cli.read<Options>("shelves") catch e { return cli.report(e) }
   run(options) catch failure {
-    return io.report(failure.stage.exit_code, "shelves: {system.unquoted_line(failure.message)}")
+    return io.report(failure.phase.exit_code, "shelves: {system.unquoted_line(failure.message)}")
   }
 
   0

@@ -184,6 +184,6 @@ test "an error in the old module is reported" with OldModule = BrokenModule {} {
 // Saving the rest list. This calls a private function, so it can't be in main_rest.tests.
 
 test "--rest leaves alone a file that appears while the load is planned" {
-  expect save_and_print("empty", "list", "page") fails Failure { stage: :reading, .. }
+  expect save_and_print("empty", "list", "page") fails Failure { phase: :reading, .. }
   expect io.read_text("empty") == header and Stdout.out == ""
 }

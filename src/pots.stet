@@ -64,3 +64,15 @@ pub fn temperatures(pots: [Pot]) -> List<Text> {
 
   Set.of(pots.map(pot => pot.temperature)).keys()
 }
+
+// The one that the potter chose, if any pot has it. With none chosen, it's all that the pots have.
+pub fn temperatures_to_try(pots: [Pot], chosen: Text?) -> List<Text> {
+  claim if chosen is some(only) {
+    result == if pots.any(pot => pot.temperature == only) { [only] } else { [] }
+  } else {
+    every pot in pots { result.has(pot.temperature) }
+  }
+
+  only = chosen else return temperatures(pots)
+  if pots.any(pot => pot.temperature == only) { [only] } else { [] }
+}

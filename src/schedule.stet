@@ -4,7 +4,7 @@ import ./firing { Firing }
 import ./kiln { Kiln }
 import ./load { Load }
 import ./old_module { OldModule }
-import ./pots { Pot, temperatures }
+import ./pots { Pot, temperatures_to_try }
 import ./score { MinFill, is_better, is_big_enough, is_too_small, keeps_minimum }
 
 pub type Schedule {
@@ -26,18 +26,6 @@ pub type Schedule {
 
 // `temperature` is the one that the potter chose for every firing, if any.
 pub data Terms { kiln: Kiln, temperature: Text?, most_firings: Size, min_fill: MinFill = 0 }
-
-fn Terms.temperatures_of(self, pots: [Pot]) -> List<Text> {
-  claim if @temperature is some(chosen) {
-    every label in result { label == chosen }
-  }
-
-  claim every pot in pots {
-    if @temperature is none or @temperature == pot.temperature { result.has(pot.temperature) }
-  }
-
-  temperatures(pots).filter(label => @temperature is none or @temperature == label)
-}
 
 fn Schedule.empty(pots: [Pot]) -> Schedule { Schedule { pots, loads: [], left: pots } }
 
@@ -66,7 +54,7 @@ spec fn is_single_firing(load: Load, terms: Terms, steps: Int) -> Bool {
   any Firing.best(kiln, pots, labels, asked_steps, min_fill) returned firing {
     kiln == terms.kiln
       and pots == load.batch.pots
-      and labels == terms.temperatures_of(load.batch.pots)
+      and labels == temperatures_to_try(load.batch.pots, terms.temperature)
       and asked_steps == steps
       and min_fill == terms.min_fill
       and firing.new_load == load
@@ -79,27 +67,35 @@ pub fn Schedule.new_plan(terms: Terms, pots: [Pot], steps: Int) -> Schedule {
     every load in result.loads { is_single_firing(load, terms, steps) }
   }
 
-  var schedule = Schedule.empty(pots)
-  while schedule.loads.size < terms.most_firings {
-    labels = terms.temperatures_of(schedule.left)
-    if labels.is_empty() { break }
-    load = Firing.best(terms.kiln, schedule.left, labels, steps, terms.min_fill).new_load
-    if load.is_empty() { break }
-    schedule.add(load)
-  }
-
-  schedule
+  Schedule.of(terms, pots, (left, labels) => {
+    Firing.best(terms.kiln, left, labels, steps, terms.min_fill).new_load
+  })
 }
 
 // Returns none if one of the old module's plans breaks a rule.
 pub fn Schedule.old_plan(terms: Terms, pots: [Pot]) -> Schedule? {
   claim if succeeds and result is some(schedule) { schedule.follows(terms, pots) }
 
+  Schedule.of(terms, pots, (left, labels) => {
+    best_old_load(terms.kiln, left, labels, terms.min_fill) else fail BreaksRule {}
+  }) catch BreaksRule(_) {
+    none
+  }
+}
+
+type BreaksRule {}
+
+// `next_load` is given the pots that are left, and the temperatures that it may choose among.
+fn Schedule.of<E>(
+  terms: Terms,
+  pots: [Pot],
+  next_load: fn([Pot], [Text]) -> Load fails E,
+) -> Schedule {
   var schedule = Schedule.empty(pots)
   while schedule.loads.size < terms.most_firings {
-    labels = terms.temperatures_of(schedule.left)
+    labels = temperatures_to_try(schedule.left, terms.temperature)
     if labels.is_empty() { break }
-    load = try best_old_load(terms.kiln, schedule.left, labels, terms.min_fill)
+    load = next_load(schedule.left, labels)
     if load.is_empty() { break }
     schedule.add(load)
   }

@@ -1,6 +1,7 @@
 import random
 import ./load { Plan }
 import ./pot_list { PotList }
+import ./pots { temperatures }
 import ./rest { rest_list }
 import ./samples { due, garage_kiln, pot, pots_in, random_kiln, random_pots, with_dates }
 import ./score { percent_full }
