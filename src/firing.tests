@@ -27,28 +27,6 @@ test "even with no time to search, the new load is no worse than the old" (seed:
   expect firing.old_load is some(old_load) and not is_better(old_load, firing.new_load)
 }
 
-fn promises_fired(kiln: Kiln, pots: [Pot], steps: Int) -> Int {
-  if pots.is_empty() { return 0 }
-  promised_in(Firing.best(kiln, pots, temperatures(pots), steps).new_load)
-}
-
-test "other pots never cost a promised pot its place, whichever plan wins" (seed: u32) {
-  var rng = random.new(seed)
-  kiln = random_kiln(edit rng)
-  var pots = random_pots(edit rng)
-
-  // Many promises and little time make the old plan win more often.
-  if rng.chance(0.5) {
-    for edit pot in pots {
-      pot.promise = if pot.is_promised() { :no } else { :yes }
-    }
-  }
-
-  steps = if rng.chance(0.5) { 0 } else { 3000 }
-  expect promises_fired(kiln, pots, steps)
-    >= promises_fired(kiln, pots.filter(pot => pot.is_promised()), steps)
-}
-
 // How many pots of each promise are fired, if only the pots with those promises are listed.
 fn fired_of(
   promises: [Promise],
@@ -66,32 +44,41 @@ fn fired_of(
   })
 }
 
-test "less urgent pots never cost more urgent ones a place" (seed: u32) {
-  set_time_limit(120s)
+// Many promises and little time make the old plan win more often.
+fn with_yes_and_no_swapped(pots: [Pot]) -> List<Pot> {
+  pots.map(pot => Pot { ..pot, promise: if pot.is_promised() { :no } else { :yes } })
+}
+
+type Trial = only_yes | dates | dates_and_minimum
+
+test "less urgent pots never cost more urgent ones a place, whichever plan wins" (seed: u32) {
+  set_time_limit(360s)
   var rng = random.new(seed)
+  trial = each(Trial.all)
   kiln = random_kiln(edit rng)
-  pots = with_dates(random_pots(edit rng), edit rng)
+  var pots = random_pots(edit rng), promises: List<Promise> = [:yes, :no]
+  if trial is :only_yes {
+    if rng.chance(0.5) { pots = with_yes_and_no_swapped(pots) }
+  } else {
+    pots = with_dates(pots, edit rng)
+    promises = List.filled_by(4, i => due("2027-02-0{i + 1}")) + promises
+  }
+
   steps = if rng.chance(0.5) { 0 } else { 3000 }
-  promises: List<Promise> = List.filled_by(4, i => due("2027-02-0{i + 1}")) + [:yes, :no]
-  urgent = rng.between(1, 5)
-  expect fired_of(promises, kiln, pots, steps)[..urgent]
-    >= fired_of(promises[..urgent], kiln, pots, steps)[..]
+  min_fill = if trial is :dates_and_minimum { rng.between(1, 30) } else { 0 }
+  urgent = rng.between(1, promises.size - 1)
+  expect fired_of(promises, kiln, pots, steps, min_fill)[..urgent]
+    >= fired_of(promises[..urgent], kiln, pots, steps, min_fill)[..]
 }
 
-test "a jar that's due later doesn't cost the places that the old plan had for earlier pots" {
+test "a less urgent jar that spoils the old plan doesn't cost the places that it had for plates" {
   posts = [25, 50, 75, 100, 150, 200].map(height => PostStock { height, count: 33 })
   kiln = Kiln { ..garage_kiln(), shelves: 12, posts }
-  (sooner, later) = (due("2027-02-01"), each(due("2027-02-02"), :yes))
+  (sooner, later): (Promise, Promise) =
+    each((due("2027-02-01"), due("2027-02-02")), (due("2027-02-01"), :yes), (:yes, :no))
   pots = [pot(200, 190, later)] + List.filled(12, pot(300, 15, sooner))
+  expect fired_of([sooner], kiln, pots, steps: 0) == [12]
   expect fired_of([sooner, later], kiln, pots, steps: 0) == [12, 0]
-}
-
-test "a jar that spoils the old plan doesn't cost the places that it had for promised pots" {
-  posts = [25, 50, 75, 100, 150, 200].map(height => PostStock { height, count: 33 })
-  kiln = Kiln { ..garage_kiln(), shelves: 12, posts }
-  plates = List.filled(12, pot(300, 15, :yes))
-  expect promises_fired(kiln, plates, steps: 0) == 12
-  expect promises_fired(kiln, [pot(200, 190)] + plates, steps: 0) == 12
 }
 
 test "a promise decides the temperature, and otherwise the fuller kiln does" {
@@ -205,18 +192,6 @@ test "a later pot can't hold back an earlier one by making its load too small" {
   expect firing.new_load.fired_pots() == [urn, bead] and firing.old_load?.fired_pots() == []
 }
 
-test "with a minimum too, less urgent pots never cost more urgent ones a place" (seed: u32) {
-  set_time_limit(120s)
-  var rng = random.new(seed)
-  kiln = random_kiln(edit rng)
-  pots = with_dates(random_pots(edit rng), edit rng)
-  (steps, min_fill) = (if rng.chance(0.5) { 0 } else { 3000 }, rng.between(1, 30))
-  promises: List<Promise> = List.filled_by(4, i => due("2027-02-0{i + 1}")) + [:yes, :no]
-  urgent = rng.between(1, 5)
-  expect fired_of(promises, kiln, pots, steps, min_fill)[..urgent]
-    >= fired_of(promises[..urgent], kiln, pots, steps, min_fill)[..]
-}
-
 test "a minimum holds back just the loads that are under it" (seed: u32) {
   set_time_limit(120s)
   var rng = random.new(seed)
@@ -262,11 +237,66 @@ test "promises never hold back pots that get a big enough load without them" (se
   expect percent_full(cone_6_firing(kiln, pots, steps, min_fill).new_load) >= min_fill
 }
 
-test "promises don't hold back pots whose old load is only big enough with a spare shelf" {
-  var rng = random.new(each(103, 147))
-  (kiln, pots) = crowd_with_furniture(edit rng)
-  min_fill = percent_full(cone_6_firing(kiln, all_with(:no, pots), 0).new_load)
+// With no time to search, these pots fill the most by the old module's load and a spare shelf. The
+// minimum is that much, so the old load by itself is too small.
+fn expect_a_spare_shelf_to_reach_the_minimum(kiln: Kiln, pots: [Pot]) {
+  unpromised = cone_6_firing(kiln, all_with(:no, pots), 0)
+  min_fill = percent_full(unpromised.new_load)
+  expect unpromised.old_load is some(old_load) and percent_full(old_load) < min_fill
   expect percent_full(cone_6_firing(kiln, pots, 0, min_fill).new_load) >= min_fill
+}
+
+test "a dated cup doesn't hold back an old load that's only big enough with a spare shelf" {
+  kiln = Kiln {
+    ..garage_kiln(),
+    height: 508,
+    shelf_diameter: 188,
+    shelf_thickness: 2,
+    shelves: 8,
+    gap: 5,
+    post_diameter: 30,
+  }
+
+  others = [
+    pot(50, 87),
+    pot(83, 35),
+    pot(76, 135),
+    pot(104, 100),
+    pot(123, 120),
+    pot(75, 35),
+    pot(128, 38),
+    pot(132, 108),
+    pot(135, 119),
+  ]
+  var cups = List.filled(19, pot(58, 42))
+  cups[6].promise = due("2027-02-03")
+  expect_a_spare_shelf_to_reach_the_minimum(kiln, others + cups)
+}
+
+test "a dated mug among unlike pots doesn't hold back such an old load either" {
+  kiln = Kiln {
+    ..garage_kiln(),
+    height: 557,
+    shelf_diameter: 244,
+    shelf_thickness: 8,
+    shelves: 7,
+    gap: 5,
+    post_diameter: 47,
+  }
+
+  pots = [
+    pot(78, 16),
+    pot(90, 72, due("2027-02-03")),
+    pot(93, 38),
+    pot(95, 89),
+    pot(107, 120),
+    pot(97, 126),
+    pot(98, 41),
+    pot(105, 121),
+    pot(133, 205),
+    pot(81, 205),
+  ]
+  expect_a_spare_shelf_to_reach_the_minimum(kiln, pots)
 }
 
 // The pots are a full load, so they only just go in. The groups are taken in order of urgency, for
