@@ -76,3 +76,11 @@ pub fn random_pots(edit rng: random.Rng) -> List<Pot> {
     }
   })
 }
+
+// A kiln with shelves and posts to spare, and many low pots that could use them.
+pub fn crowd_with_furniture(edit rng: random.Rng) -> (Kiln, List<Pot>) {
+  (height, shelves, posts) = (rng.between(300, 900), rng.between(2, 8), garage_kiln().posts)
+  kiln = Kiln { ..random_kiln(edit rng), height, shelves, posts }
+  small = List.filled(rng.below(40), pot(rng.between(40, 100), rng.between(5, 60)))
+  (kiln, with_dates(random_pots(edit rng) + small, edit rng))
+}
