@@ -1,7 +1,5 @@
 import ./geometry { Offset }
-import ./samples { at_cone_6, garage_kiln, pot }
-
-fn at(shelf: Size, x: Offset, y: Offset) -> Spot { Spot { shelf, center: Point { x, y } } }
+import ./samples { at, at_cone_6, garage_kiln, pot }
 
 fn accepts(pots: [Pot], take post_heights: List<Length>, take spots: List<Spot?>) -> Bool {
   Load.checked(at_cone_6(garage_kiln(), pots), Plan { post_heights, spots }) is not none

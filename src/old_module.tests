@@ -1,11 +1,8 @@
 // These tests call the real Python, in its sandbox.
 import random
-import ./geometry { Offset, Point }
 import ./kiln { PostStock }
 import ./load { Load, Spot }
-import ./samples { at_cone_6, garage_kiln, pot, random_kiln, random_pots }
-
-fn at(shelf: Size, x: Offset, y: Offset) -> Spot { Spot { shelf, center: Point { x, y } } }
+import ./samples { at, at_cone_6, garage_kiln, pot, random_kiln, random_pots }
 
 test "the tallest pot that's left sets each shelf's height" {
   kiln = garage_kiln()

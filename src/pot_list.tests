@@ -1,8 +1,6 @@
 import random
 import ./pots { temperatures }
-import ./samples { due, pots_in }
-
-const header = "name,diameter,height,temperature,promised,count\n"
+import ./samples { columns, due, header, pots_in }
 
 fn refusal(text: Str) -> Text {
   _ = pots_in(text) catch e { return "{e}" }
@@ -149,7 +147,7 @@ test "a missing or misspelled heading is refused" {
 }
 
 test "the column that's said to be missing is the one that is" {
-  names = header.trim().split(',').list()
+  names = columns.split(',').list()
   (missing, separator, quote) = (each(0..6), each(",", ";", "\t", "|"), each("", "\""))
   others = names.filter(name => name != names[missing]).map(name => "{quote}{name}{quote}")
   note = each(",", ";", "\t", "|").repeat(9)
@@ -161,7 +159,7 @@ test "if two separators give all six columns, the first of comma, semicolon, tab
   order = [",", ";", "\t", "|"]
   first = each(0..3)
   (used, other) = (order[first], order[each(first + 1..4)])
-  (names, row) = ("x,{header.trim()},y", "x,Mug,100,90,6,,,y")
+  (names, row) = ("x,{columns},y", "x,Mug,100,90,6,,,y")
   list = "{names.replace(",", other)}{names.replace(",", used)}\n{row.replace(",", used)}\n"
   expect pots_in(list) == pots_in("{header}Mug,100,90,6,,\n")
 }
@@ -173,7 +171,7 @@ fn joined_rows(line: Int) -> Text {
 // The first mark may also be the heading of the notes, with the second below it.
 test "ditto marks in any columns of any two rows never swallow a row without a word" (seed: u32) {
   var rng = random.new(seed)
-  rows: List<Text> = ["{header.trim()},note"] + List.filled_by(5, i => "Mug,{i + 1},9,6,yes,1,Ann")
+  rows: List<Text> = ["{columns},note"] + List.filled_by(5, i => "Mug,{i + 1},9,6,yes,1,Ann")
   var cells = rows.map(row => row.split(',').map(cell => Text(cell)))
   first = rng.below(5)
   column = if first == 0 { 6 } else { rng.below(7) }
@@ -190,7 +188,7 @@ test "ditto marks in any columns of any two rows never swallow a row without a w
 test "a note of several lines is refused just if a second line could be a whole row" {
   (separator, count) = (each(",", ";", "\t", "|"), each(0..9))
   note = "\"Ann\n{"x,".repeat(count)}\nLeeds\""
-  list = "{header.trim()},note\nMug,9,9,6,,,{note}\n".replace(",", separator)
+  list = "{columns},note\nMug,9,9,6,,,{note}\n".replace(",", separator)
   expect refusal(list) == if count < 6 { "accepted" } else { joined_rows(2) }
 }
 

@@ -1,7 +1,5 @@
 import random
-import ./samples { pots_in }
-
-const header = "name,diameter,height,temperature,promised,count"
+import ./samples { columns, pots_in }
 
 // The rest of a list, if `counts` says how many pots of each row wait.
 fn rest(file: Str, counts: [Int]) -> Text {
@@ -10,12 +8,12 @@ fn rest(file: Str, counts: [Int]) -> Text {
 }
 
 test "counts are lowered, and finished and blank rows are dropped" {
-  file = "\n ,\n{header}\nMug,9,9,6,,5\n,,\nJug,9,9,6,,2\n\"\",,,,,\nUrn,9,9,6,yes,\nCup,9,9,6,,2"
-  expect rest(file, [3, 0, 1, 1]) == "{header}\nMug,9,9,6,,3\nUrn,9,9,6,yes,\nCup,9,9,6,,1\n"
+  file = "\n ,\n{columns}\nMug,9,9,6,,5\n,,\nJug,9,9,6,,2\n\"\",,,,,\nUrn,9,9,6,yes,\nCup,9,9,6,,2"
+  expect rest(file, [3, 0, 1, 1]) == "{columns}\nMug,9,9,6,,3\nUrn,9,9,6,yes,\nCup,9,9,6,,1\n"
 }
 
 test "if nothing waits, only the heading remains" {
-  expect rest("{header}\nMug,9,9,6,,5\n", [0]) == "{header}\n"
+  expect rest("{columns}\nMug,9,9,6,,5\n", [0]) == "{columns}\n"
 }
 
 test "a spreadsheet's heading, separator, spaces, quotes and line endings are kept" {
@@ -26,21 +24,21 @@ test "a spreadsheet's heading, separator, spaces, quotes and line endings are ke
 
 test "a cell keeps its line breaks, and lines that look like blank rows" {
   row = "Mug,9,9,6,,2,\"a \"\"b\"\"\r\n , \n\nc\r\n\"\n"
-  expect rest("{header},note\n{row}{row}{row}", [2, 0, 1])
-    == "{header},note\n{row}{row.replace(",2,", ",1,")}"
+  expect rest("{columns},note\n{row}{row}{row}", [2, 0, 1])
+    == "{columns},note\n{row}{row.replace(",2,", ",1,")}"
 }
 
 test "lines that end in two CRs, as all but a list's last may, end in one" {
-  expect rest("{header}\r\r\nMug,9,9,6,,5\r\r\n\n", [4]) == "{header}\r\nMug,9,9,6,,4\r\n"
+  expect rest("{columns}\r\r\nMug,9,9,6,,5\r\r\n\n", [4]) == "{columns}\r\nMug,9,9,6,,4\r\n"
 }
 
 test "a list with two byte-order marks before a quote keeps both" {
-  file = "\u{feff}\u{feff}\"note\",{header}\n,Mug,9,9,6,,5\n"
+  file = "\u{feff}\u{feff}\"note\",{columns}\n,Mug,9,9,6,,5\n"
   expect rest(file, [4]) == file.replace(",5", ",4")
 }
 
 test "a list with three byte-order marks before a quote keeps them all" {
-  file = "\u{feff}\u{feff}\u{feff}\"note\",{header}\n,Mug,9,9,6,,5\n"
+  file = "\u{feff}\u{feff}\u{feff}\"note\",{columns}\n,Mug,9,9,6,,5\n"
   expect rest(file, [4]) == file.replace(",5", ",4")
 }
 
@@ -51,7 +49,7 @@ test "the rest of any list has its waiting pots, and every other cell as it was"
   var rng = random.new(seed)
   separator: csv.Separator = each(',', ';', '\t', '|')
   ending: csv.LineEnding = if rng.chance(0.5) { :lf } else { :crlf }
-  var expected: List<List<Text>> = [["Note"] + header.split(',').map(name => Text(name))]
+  var expected: List<List<Text>> = [["Note"] + columns.split(',').map(name => Text(name))]
   var file = blanks[rng.below(blanks.size)], counts = List<Int>()
   csv.add_exact_row(edit file, expected[0], separator, ending)
   for _ in 0..rng.between(1, 6) {
@@ -87,7 +85,7 @@ test "a list and its rest are read, whatever its notes and their heading hold" (
   var file = ""
   for row in 0..=row_count {
     var cells =
-      (if row == 0 { header } else { "Mug,{row},9,6,,2" }).split(',').map(cell => Text(cell))
+      (if row == 0 { columns } else { "Mug,{row},9,6,,2" }).split(',').map(cell => Text(cell))
     cells.insert(note_column, random_note(edit rng, separator))
     csv.add_exact_row(edit file, cells, separator, :lf)
   }

@@ -2,14 +2,17 @@
 import random
 import time { Date }
 import ./batch { Batch }
-import ./geometry { Length }
+import ./geometry { Length, Offset, Point }
 import ./kiln { Kiln, PostStock }
+import ./load { Spot }
 import ./pot_list { PotList }
 import ./pots { Pot, Promise }
 
 pub const kiln_file: Str = embed "../examples/kiln.json"
 pub const pots_file: Str = embed "../examples/pots.csv"
-pub const header = "name,diameter,height,temperature,promised,count\n"
+
+pub const columns = "name,diameter,height,temperature,promised,count"
+pub const header: Text = "{columns}\n"
 
 pub fn garage_kiln() -> Kiln {
   Kiln.parse(kiln_file) catch _ { panic("the example is valid") }
@@ -28,6 +31,8 @@ pub fn due(text: Str) -> Promise { :due(date(text)) }
 pub fn pot(diameter: Length, height: Length, promise: Promise = :no) -> Pot {
   Pot { number: 1, name: "pot", diameter, height, temperature: "cone 6", promise }
 }
+
+pub fn at(shelf: Size, x: Offset, y: Offset) -> Spot { Spot { shelf, center: Point { x, y } } }
 
 pub fn at_cone_6(kiln: Kiln, pots: [Pot]) -> Batch { Batch { kiln, pots, temperature: "cone 6" } }
 

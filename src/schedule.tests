@@ -3,7 +3,7 @@ import ./load { Plan }
 import ./pot_list { PotList }
 import ./pots { temperatures }
 import ./rest { rest_list }
-import ./samples { due, garage_kiln, pot, pots_in, random_kiln, random_pots, with_dates }
+import ./samples { due, garage_kiln, header, pot, pots_in, random_kiln, random_pots, with_dates }
 import ./score { percent_full }
 
 fn garage(temperature: Text? = none, most_firings: Size = 20) -> Terms {
@@ -62,7 +62,7 @@ test "the old schedule is left out if any of its plans breaks a rule" {
 
 // Some rows have two pots.
 fn random_list(edit rng: random.Rng) -> Text {
-  var list = "name,diameter,height,temperature,promised,count\n"
+  var list = Text(header)
   for pot in with_dates(random_pots(edit rng).first_items(6), edit rng) {
     promised = if pot.promise is :due(date) { "{date}" } else { "{pot.promise}" }
     list.add("{pot.name},{pot.diameter},{pot.height},{pot.temperature},{promised},")

@@ -29,7 +29,7 @@ test "with the same promises, bulk counts ahead of the number of pots" {
 
 type Entry { promise: Int where 0 <= it <= 5, height: Int where 1 <= it <= 2 }
 
-// The ticket's order, as one list to compare: a count for each promise, the bulk, and the number.
+// The order of loads, as one list to compare: a count for each promise, the bulk, and the number.
 fn merit(entries: [Entry]) -> List<Int> {
   List.filled_by(5, promise => entries.count(entry => entry.promise == promise))
     + [entries.sum(entry => Int(entry.height)), entries.size]
@@ -39,7 +39,7 @@ fn as_pots(entries: [Entry]) -> List<Pot> {
   entries.map(entry => pot(1, entry.height, most_urgent_first()[entry.promise]))
 }
 
-test "scores compare as the ticket says" (shared: List<Entry>, a: List<Entry>, b: List<Entry>) {
+test "scores compare as their merits do" (shared: List<Entry>, a: List<Entry>, b: List<Entry>) {
   (left, right) = (shared + a.first_items(2), b.first_items(2) + shared)
   expect score(as_pots(left)).beats(score(as_pots(right))) == (merit(left) > merit(right))
 }

@@ -2,10 +2,8 @@ import random
 import ./geometry { Offset, Point }
 import ./load { Plan, Spot }
 import ./pots { Pot }
-import ./samples { at_cone_6, garage_kiln, pot, random_kiln, random_pots }
+import ./samples { at, at_cone_6, garage_kiln, pot, random_kiln, random_pots }
 import ./search { search }
-
-fn at(x: Offset, y: Offset) -> Spot { Spot { shelf: 0, center: Point { x, y } } }
 
 fn drawn(pots: [Pot], take spots: List<Spot?>, shelf: Size = 0) -> Text {
   load = Load.checked(at_cone_6(garage_kiln(), pots), Plan { post_heights: [100], spots })
@@ -20,7 +18,7 @@ fn place_of(picture: Str, label: Str) -> (Int, Int)? {
 
 test "the back of the shelf is at the top, and its right is on the right" {
   pots = [pot(100, 50, :yes), Pot { ..pot(100, 50), number: 2 }]
-  picture = drawn(pots, [at(100, 100), at(-30, -140)])
+  picture = drawn(pots, [at(0, 100, 100), at(0, -30, -140)])
   expect picture.lines().size == 24
   expect place_of(picture, "1*") == (6, 37)
   expect place_of(picture, "2") == (20, 22)
@@ -31,7 +29,7 @@ test "posts are drawn, except on the top shelf" {
 }
 
 test "the numbers of two beads don't run together" {
-  picture = drawn([pot(1, 1), Pot { ..pot(1, 1), number: 2 }], [at(0, 0), at(11, 0)])
+  picture = drawn([pot(1, 1), Pot { ..pot(1, 1), number: 2 }], [at(0, 0, 0), at(0, 11, 0)])
   expect picture.contains("1") and not picture.contains("12")
 }
 

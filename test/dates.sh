@@ -2,8 +2,7 @@
 # Has the built program, $PROGRAM, fill the kiln, and then gives those pots five dates. If they all
 # go in as `yes`, they have to with the dates too.
 set -eu
-kiln=$(dirname "$0")/../examples/kiln.json
-header=name,diameter,height,temperature,promised,count
+. "$(dirname "$0")/helpers.sh"
 
 goes_in() {
   "$PROGRAM" "$kiln" "$1" > out || exit 1

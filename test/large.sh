@@ -1,26 +1,7 @@
 #!/bin/sh
 # Runs the built program, $PROGRAM, on far more pots than a garage holds, and on the largest sizes.
 set -eu
-kiln=$(dirname "$0")/../examples/kiln.json
-header=name,diameter,height,temperature,promised,count
-
-# Plans a firing, and checks that the pots listed on shelves and as waiting add up to the total,
-# and that the rest list has the waiting ones.
-expect_every_pot() {
-  rm -f rest.csv
-  "$PROGRAM" "$1" "$2" --rest rest.csv > out
-  placed=$(grep -cE '[0-9] (left|right), [0-9]+ (front|back)$' out)
-  waiting=$(sed -n '/^Left for next time/,$p' out | awk 'NR > 2 { n += $(NF - 1) } END { print n + 0 }')
-  if [ $((placed + waiting)) != "$3" ]; then
-    echo "$2: $placed placed and $waiting waiting, of $3"
-    exit 1
-  fi
-  listed=$(awk -F, 'NR > 1 { n += $6 == "" ? 1 : $6 } END { print n + 0 }' rest.csv)
-  if [ "$listed" != "$waiting" ]; then
-    echo "$2: $waiting waiting, but $listed in the rest list"
-    exit 1
-  fi
-}
+. "$(dirname "$0")/helpers.sh"
 
 {
   echo $header
@@ -38,28 +19,6 @@ cmp studio.csv held.csv
 printf '%s\n' $header bead,9,10,cone6,,1000 bead,12,10,cone6,,1000 > beads.csv
 expect_every_pot "$kiln" beads.csv 2000
 grep -q '^Shelves  *4 ' out
-
-# A jar makes the old plan use tall posts, which mustn't cost these promised favors their places.
-cat > tall.json <<END
-{"height": 570, "shelf_diameter": 400, "shelf_thickness": 15, "shelves": 12, "gap": 10, "post_diameter": 35,
- "posts": [{"height": 25, "count": 33}, {"height": 50, "count": 12}, {"height": 75, "count": 12},
-  {"height": 100, "count": 12}, {"height": 150, "count": 6}, {"height": 200, "count": 6}, {"height": 250, "count": 6}]}
-END
-promised_waiting() { awk '/^Promised pots waiting/ { print $4 }' out; }
-printf '%s\n' $header favor,25,8,cone6,yes,1000 favor,25,8,cone6,yes,500 > favors.csv
-expect_every_pot tall.json favors.csv 1500
-without_jar=$(promised_waiting)
-echo jar,200,200,cone6,, >> favors.csv
-expect_every_pot tall.json favors.csv 1501
-if [ "$(promised_waiting)" -gt "$without_jar" ]; then
-  echo "a jar left $(promised_waiting) promised pots waiting, and not $without_jar"
-  exit 1
-fi
-
-# Even if the jar is promised too, the favors need every shelf.
-sed 's/^jar.*/jar,200,200,cone6,yes,/' favors.csv > promised.csv
-expect_every_pot tall.json promised.csv 1501
-grep -q '^Shelves  *12 ' out
 
 cat > giant.json <<END
 {"height": 10000, "shelf_diameter": 10000, "shelf_thickness": 1, "shelves": 9223372036854775807,

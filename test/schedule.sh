@@ -1,10 +1,10 @@
 #!/bin/sh
 # Has the built program, $PROGRAM, schedule sixty pots with ten dates and two temperatures.
 set -eu
-kiln=$(dirname "$0")/../examples/kiln.json
+. "$(dirname "$0")/helpers.sh"
 
 {
-  echo name,diameter,height,temperature,promised,count
+  echo $header
   awk 'BEGIN { for (i = 0; i < 60; i++)
     printf "pot%d,%d,%d,cone %s,2027-02-%02d,\n", i + 1, 60 + i * 37 % 131, 30 + i * 53 % 151,
       i % 7 < 3 ? "04" : "6", 1 + i * 3 % 10 * 2 }'
