@@ -30,15 +30,16 @@ pub fn Pot.days_late(self, day: Date) -> Int? {
   if days > 0 { days } else { none }
 }
 
-// This comes after every date's rank.
+// These come after every date's rank.
 pub const yes_rank = 100_000_000
+pub const no_rank = yes_rank + 1
 
 // A more urgent pot has a lower rank. A date's is its digits, such as 20270214.
 pub fn Pot.rank(self) -> Int {
   match @promise {
     :due(date) => 10_000 * date.year + 100 * date.month + date.day
     :yes => yes_rank
-    :no => yes_rank + 1
+    :no => no_rank
   }
 }
 

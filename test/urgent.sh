@@ -1,6 +1,6 @@
 #!/bin/sh
-# Checks that a less urgent pot costs no promised one its place, when there are too many pots for the
-# built program, $PROGRAM, to search for long.
+# Checks that a less urgent pot costs no promised one its place, when there are too many pots for
+# the built program, $PROGRAM, to search for long.
 set -eu
 . "$(dirname "$0")/helpers.sh"
 
