@@ -76,14 +76,14 @@ pub fn Schedule.new_plan(terms: Terms, pots: [Pot], steps: Int) -> Schedule {
 pub fn Schedule.old_plan(terms: Terms, pots: [Pot]) -> Schedule? {
   claim if succeeds and result is some(schedule) { schedule.follows(terms, pots) }
 
-  Schedule.of(terms, pots, (left, labels) => {
-    best_old_load(terms.kiln, left, labels, terms.min_fill) else fail BreaksRule {}
-  }) catch BreaksRule(_) {
+  Schedule.of(
+    terms,
+    pots,
+    (left, labels) => best_old_load(terms, left, labels),
+  ) catch BrokenRule(_) {
     none
   }
 }
-
-type BreaksRule {}
 
 // `next_load` is given the pots that are left, and the temperatures that it may choose among.
 fn Schedule.of<E>(
@@ -103,23 +103,26 @@ fn Schedule.of<E>(
   schedule
 }
 
+type BrokenRule {}
+
 // As with the new plan, a tie goes to the first temperature, and the load is empty if all are too
 // small.
-fn best_old_load(kiln: Kiln, pots: [Pot], labels: [Text], min_fill: MinFill) -> Load? {
+fn best_old_load(terms: Terms, pots: [Pot], labels: [Text]) -> Load {
   require not labels.is_empty()
-  claim if succeeds and result is some(load) {
-    load.batch.kiln == kiln
-      and load.batch.pots == pots
-      and labels.has(load.batch.temperature)
-      and keeps_minimum(load, min_fill)
+  claim if succeeds {
+    result.batch.kiln == terms.kiln
+      and result.batch.pots == pots
+      and labels.has(result.batch.temperature)
+      and keeps_minimum(result, terms.min_fill)
   }
 
+  kiln = terms.kiln
   var best = Load.empty(Batch { kiln, pots, temperature: labels[0] })
   for label in labels {
     batch = Batch { kiln: copy kiln, pots: copy pots, temperature: label }
     plan = OldModule.tallest_first(kiln, kiln.post_circles(), pots, label)
-    load = try Load.checked(batch, plan)
-    if is_better(load, best) and not is_too_small(load, min_fill) { best = load }
+    load = Load.checked(batch, plan) else fail BrokenRule {}
+    if is_better(load, best) and not is_too_small(load, terms.min_fill) { best = load }
   }
 
   best
