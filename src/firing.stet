@@ -76,14 +76,14 @@ pub fn Firing.best(
   require not temperatures.is_empty()
   claim if succeeds {
     result.new_load.batch.kiln == kiln
-      and result.new_load.batch.pots == pots
+      and result.new_load.batch.pots.value == pots
       and temperatures.has(result.new_load.batch.temperature)
       and result.min_fill == min_fill
   }
 
   // Each temperature is tried with all of the pots and the full effort, and none does better.
   claim before Firing.at(asked) {
-    asked == Request { batch: Batch { ..asked.batch, kiln, pots }, steps, min_fill }
+    asked == Request { batch: Batch(kiln, pots, asked.batch.temperature), steps, min_fill }
   }
 
   claim if succeeds {
@@ -97,17 +97,15 @@ pub fn Firing.best(
   // Less urgent pots can't cost more urgent ones a place by changing the temperature either.
   claim if succeeds {
     every label in temperatures {
-      batch = Batch { kiln, pots, temperature: label }
-      matches_urgent_alone(result.new_load, Request { batch, steps, min_fill })
+      matches_urgent_alone(result.new_load, Request {
+        batch: Batch(kiln, pots, label),
+        steps,
+        min_fill,
+      })
     }
   }
 
-  var request = Request {
-    batch: Batch { kiln, pots, temperature: temperatures[0] },
-    steps,
-    min_fill,
-  }
-
+  var request = Request { batch: Batch(kiln, pots, temperatures[0]), steps, min_fill }
   var best = Firing.at(request)
   for temperature in temperatures[1..] {
     request.batch.temperature = temperature

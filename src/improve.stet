@@ -32,7 +32,7 @@ pub fn improved(load: Load, steps: Int, min_fill: MinFill) -> Load {
 pub fn as_if_all(promise: Promise, batch: Batch, old_load: Load?, steps: Int) -> Load {
   claim result.batch == batch
 
-  alike = Batch { ..batch, pots: batch.pots.map(pot => Pot { ..pot, promise }) }
+  alike = batch.with_pots(batch.pots.map(pot => Pot { ..pot, promise }))
   found = best_from(Load.empty(alike), old_load.map(load => relisted(load, alike)), steps)
   relisted(found, batch)
 }

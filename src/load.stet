@@ -70,7 +70,7 @@ spec fn keep_apart(pot: Pot, spot: Spot?, other: Pot, other_spot: Spot?, gap: In
 }
 
 // Returns none if the plan breaks a rule.
-pub fn Load.checked(take batch: Batch, plan: Plan) -> Load? {
+pub fn Load.checked(batch: Batch, plan: Plan) -> Load? {
   claim (result is not none) == keeps_rules(batch, plan)
   claim if result is some(load) { load.batch == batch and load.plan == plan }
 
@@ -95,7 +95,7 @@ pub fn Load.checked(take batch: Batch, plan: Plan) -> Load? {
 }
 
 // A load in which every pot waits.
-pub fn Load.empty(take batch: Batch) -> Load {
+pub fn Load.empty(batch: Batch) -> Load {
   claim result.batch == batch
   claim result.plan.post_heights == [] and every spot in result.plan.spots { spot is none }
 
@@ -262,8 +262,8 @@ pub proof fn a_misfit_always_waits(load: Load, i: Size) {
 
 pub proof fn any_other_pot_fits_alone(kiln: Kiln, pot: Pot) {
   require kiln.misfit(pot) is none
-  claim keeps_rules(
-    Batch { kiln, pots: [pot], temperature: pot.temperature },
-    Plan { post_heights: [], spots: [Spot { shelf: 0, center: middle }] },
-  )
+  claim keeps_rules(Batch(kiln, [pot], pot.temperature), Plan {
+    post_heights: [],
+    spots: [Spot { shelf: 0, center: middle }],
+  })
 }

@@ -83,7 +83,7 @@ pub fn Page.load(self, kiln: Kiln, pots: [Pot]) -> Load? {
     between(@headline, "Fire at ", ": ")
   }
 
-  Load.checked(Batch { kiln, pots, temperature }, plan)
+  Load.checked(Batch(kiln, pots, temperature), plan)
 }
 
 fn point(text: Str) -> Point {

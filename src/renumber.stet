@@ -7,7 +7,7 @@ import ./score { bulk_fired, fired_of_rank, fires_nothing, is_level }
 // Turns a load of just the pots ranked before `last` into one of all the pots, in which the others
 // wait.
 pub fn among_all_pots(alone: Load, batch: Batch, last: Int) -> Load {
-  proved require alone.batch == Batch { ..batch, pots: batch.pots.filter(pot => pot.rank() < last) }
+  proved require alone.batch == batch.with_pots(batch.pots.filter(pot => pot.rank() < last))
   claim result.batch == batch
   claim is_level(result, alone, yes_rank)
   claim bulk_fired(batch.pots, result.plan.spots, batch.pots.size)

@@ -167,7 +167,7 @@ test "a name or a temperature can't add a line to the page, or reverse its numbe
     Pot { ..pot(50, 50), name: forged },
   ]
   text = report(Firing.at(Request {
-    batch: Batch { kiln: garage_kiln(), pots, temperature: each(forged, "cone 6") },
+    batch: Batch(garage_kiln(), pots, each(forged, "cone 6")),
     steps: 1000,
   }))
 

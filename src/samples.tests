@@ -34,7 +34,7 @@ pub fn pot(diameter: Length, height: Length, promise: Promise = :no) -> Pot {
 
 pub fn at(shelf: Size, x: Offset, y: Offset) -> Spot { Spot { shelf, center: Point { x, y } } }
 
-pub fn at_cone_6(kiln: Kiln, pots: [Pot]) -> Batch { Batch { kiln, pots, temperature: "cone 6" } }
+pub fn at_cone_6(kiln: Kiln, pots: [Pot]) -> Batch { Batch(kiln, pots, "cone 6") }
 
 // A small kiln that may be short of shelves or posts, or have no gap at all.
 pub fn random_kiln(edit rng: random.Rng) -> Kiln {

@@ -14,7 +14,7 @@ pub type Schedule {
 }
   // Each firing is planned from just what the one before it left.
   claim every i, load in @loads {
-    load.batch.pots == if i == 0 { @pots } else { @loads[i - 1].waiting_pots() }
+    load.batch.pots.value == if i == 0 { @pots } else { @loads[i - 1].waiting_pots() }
   }
   claim @left == if @loads.last() is some(load) { load.waiting_pots() } else { @pots }
 
@@ -30,7 +30,7 @@ pub data Terms { kiln: Kiln, temperature: Text?, most_firings: Size, min_fill: M
 fn Schedule.empty(pots: [Pot]) -> Schedule { Schedule { pots, loads: [], left: pots } }
 
 fn Schedule.add(edit self, load: Load) {
-  proved require load.batch.pots == @left
+  proved require load.batch.pots.value == @left
 
   prove every pot: Pot {
     load.copies(pot, true, load.batch.pots.size) + load.copies(pot, false, load.batch.pots.size)
@@ -53,7 +53,7 @@ spec fn Schedule.follows(self, terms: Terms, pots: [Pot]) -> Bool {
 spec fn is_single_firing(load: Load, terms: Terms, steps: Int) -> Bool {
   any Firing.best(kiln, pots, labels, asked_steps, min_fill) returned firing {
     kiln == terms.kiln
-      and pots == load.batch.pots
+      and pots == load.batch.pots.value
       and labels == temperatures_to_try(load.batch.pots, terms.temperature)
       and asked_steps == steps
       and min_fill == terms.min_fill
@@ -111,15 +111,15 @@ fn best_old_load(terms: Terms, pots: [Pot], labels: [Text]) -> Load {
   require not labels.is_empty()
   claim if succeeds {
     result.batch.kiln == terms.kiln
-      and result.batch.pots == pots
+      and result.batch.pots.value == pots
       and labels.has(result.batch.temperature)
       and keeps_minimum(result, terms.min_fill)
   }
 
   kiln = terms.kiln
-  var best = Load.empty(Batch { kiln, pots, temperature: labels[0] })
+  var batch = Batch(kiln, pots, labels[0]), best = Load.empty(batch)
   for label in labels {
-    batch = Batch { kiln: copy kiln, pots: copy pots, temperature: label }
+    batch.temperature = label
     plan = OldModule.tallest_first(kiln, kiln.post_circles(), pots, label)
     load = Load.checked(batch, plan) else fail BrokenRule {}
     if is_better(load, best) and not is_too_small(load, terms.min_fill) { best = load }

@@ -183,7 +183,7 @@ fn tight_load(edit rng: random.Rng) -> Load {
 test "the pots of a load that's known to fit all go in, however tall the stack" (seed: u32) {
   var rng = random.new(seed)
   known = tight_load(edit rng)
-  var pots = copy known.batch.pots
+  var pots = copy known.batch.pots.value
   rng.shuffle(edit pots)
   expect searched(known.batch.kiln, pots, default_steps).waiting_indexes() == []
 }

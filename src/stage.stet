@@ -31,7 +31,7 @@ pub fn plan_in_stages(request: Request) -> Outcome {
   claim if succeeds { has_old_plan(result.old_to_fire, request) }
   claim if succeeds {
     every pot in request.batch.pots {
-      if up_to(request.batch.pots, pot.rank()) != request.batch.pots {
+      if up_to(request.batch.pots, pot.rank()) != request.batch.pots.value {
         matches_alone(result.to_fire, request, pot.rank())
       }
     }
@@ -55,8 +55,7 @@ pub fn plan_in_stages(request: Request) -> Outcome {
     return Stage.new(request, rank, Start.empty(batch)).outcome()
   }
 
-  urgent_batch = Batch { ..batch, kiln: copy batch.kiln, pots: urgent }
-  earlier = plan_in_stages(Request { ..request, batch: urgent_batch })
+  earlier = plan_in_stages(Request { ..request, batch: batch.with_pots(urgent) })
   outcome = Stage.new(request, rank, Start.after(earlier, request, rank)).outcome()
   prove keeps_promises_as_well(outcome.to_fire, earlier.to_fire, yes_rank)
   outcome
@@ -215,7 +214,7 @@ spec fn Start.suits(self, request: Request) -> Bool {
 // It's emptied only if it's too small.
 pub spec fn has_old_plan(old_load: Load?, request: Request) -> Bool {
   any OldModule.tallest_first(kiln, posts, pots, temperature) returned plan {
-    Batch { kiln, pots, temperature } == request.batch
+    Batch(kiln, pots, temperature) == request.batch
       and posts == kiln.post_circles()
       and if old_load is some(load) {
         keeps_rules(request.batch, plan)
@@ -245,7 +244,7 @@ spec fn matches_alone(load: Load, request: Request, last: Int) -> Bool {
 }
 
 spec fn Request.only_up_to(self, last: Int) -> Request {
-  Request { ..self, batch: Batch { ..@batch, pots: up_to(@batch.pots, last) } }
+  Request { ..self, batch: Batch { ..@batch, pots: Frozen.of(up_to(@batch.pots, last)) } }
 }
 
 spec fn up_to(pots: [Pot], last: Int) -> [Pot] { pots.filter(pot => pot.rank() <= last) }
